@@ -1,0 +1,8 @@
+// Simulated time, counted in whole ticks of a unit that the caller chooses. Whole numbers keep sums
+// and ties exact, where 0.1 + 0.2 in floats would land just after 0.3.
+
+// Half of Int's range, so that a time plus a lookahead always fits. In nanoseconds it's 146 years.
+pub const max_time = (1 << 62) - 1
+
+pub type Time = Int where 0 <= it <= max_time
+pub type Lookahead = Int where 0 <= it <= max_time
