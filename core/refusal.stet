@@ -1,0 +1,30 @@
+// Why a Coordinator turned a call down.
+
+import ./ticks { Time }
+
+pub data BackwardRequest { model: Text, time: Time, granted: Time }
+pub data EarlySend { sender: Text, time: Time, earliest: Int }
+pub data Link { sender: Text, receiver: Text }
+
+pub type Refusal =
+  | unknown_model(Text)
+  | name_taken(Text)
+  | still_waiting(Text)
+  | cannot_rewind(BackwardRequest)
+  | not_an_input(Link)
+  | breaks_lookahead(EarlySend)
+
+Refusal is Shown {
+  fn text(self) -> Text {
+    match self {
+      :unknown_model(name) => "there is no model named {name}"
+      :name_taken(name) => "the name {name} is taken"
+      :still_waiting(name) => "{name} is still waiting for a grant"
+      :cannot_rewind(request) =>
+        "{request.model} can't go back to {request.time}, as it was granted {request.granted}"
+      :not_an_input(link) => "{link.sender} isn't an input of {link.receiver}"
+      :breaks_lookahead(send) =>
+        "{send.sender} can't send for {send.time}, as its lookahead reaches to {send.earliest}"
+    }
+  }
+}
