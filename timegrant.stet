@@ -6,6 +6,7 @@
 
 pub module
 
+import graph
 import ./core/inbox { Inbox }
 import ./core/model_clock { Id }
 import ./core/refusal
@@ -63,6 +64,7 @@ pub fn Coordinator.new(models: [Model]) -> Coordinator<T> fails Refusal {
 
 fn Coordinator.admit(edit self, models: [Model]) fails Refusal {
   @check_names(models)
+  check_loops(models)
 
   for model in models { @add_model(model) }
   for model in models {
@@ -150,4 +152,21 @@ fn Coordinator.running_id(self, model: Str) -> Id fails Refusal {
   id = @id_of(model)
   if @timeline.clocks[id].is_waiting() { fail :still_waiting(model) }
   id
+}
+
+// In a loop with no lookahead, each model would wait forever for the one before it. No lookahead is
+// negative, so such a loop is made up of models whose own lookahead is zero.
+fn check_loops(models: [Model]) fails Refusal {
+  instant = models.filter(model => model.lookahead == 0)
+  names = Set.of(instant.map(model => model.name))
+  var links = List<(Text, Text)>()
+  for model in instant {
+    for input in model.inputs {
+      if names.has(input) { links.push((input, model.name)) }
+    }
+  }
+
+  if graph.dependency_order(names.keys(), links) is :cycle(members) {
+    fail :zero_lookahead_loop(members)
+  }
 }
