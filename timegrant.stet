@@ -90,18 +90,21 @@ pub fn Coordinator.send(edit self, sender: Str, receiver: Str, time: Time, take 
   earliest = @timeline.clocks[from].own_promise()
   if time < earliest { fail :breaks_lookahead(EarlySend { sender, time, earliest }) }
 
+  @timeline.note_message(from, to, time)
   @inboxes[to].add(Message { time, sender, payload })
 }
 
 // Asks for a grant of exactly this time, whatever messages arrive on the way.
 pub fn Coordinator.request_step(edit self, model: Str, to: Time) fails Refusal {
-  id = @running_id(model)
-  granted = @timeline.clocks[id].time
-  if to < granted {
-    fail :cannot_rewind(BackwardRequest { model, time: to, granted })
-  }
+  id = @requester_id(model, to)
+  @timeline.request(id, :awaiting_step, to)
+}
 
-  @timeline.request(id, to)
+// Asks for a grant at the time of the model's next message, or at `until` if none comes sooner.
+// That's the time of its own next event, or the end of the run if it only reacts to others.
+pub fn Coordinator.request_next_event(edit self, model: Str, until: Time) fails Refusal {
+  id = @requester_id(model, until)
+  @timeline.request(id, :awaiting_event, min(until, @inboxes[id].earliest_time() else until))
 }
 
 // Says what a model is doing. A wait names the input that has promised least.
@@ -110,7 +113,7 @@ pub fn Coordinator.status(self, model: Str) -> Status fails Refusal {
   time = @timeline.clocks[id].time
   match @timeline.clocks[id].phase {
     :running => :running(time)
-    :awaiting_step => {
+    :awaiting_step | :awaiting_event => {
       if @timeline.is_ready(id) { return :ready(time) }
       slowest = @timeline.slowest_input(id) else panic("a model with no inputs is always ready")
       :waiting(Wait { time, neighbor: @names[slowest], promise: @timeline.promises[slowest] })
@@ -151,6 +154,16 @@ fn Coordinator.id_of(self, model: Str) -> Id fails Refusal {
 fn Coordinator.running_id(self, model: Str) -> Id fails Refusal {
   id = @id_of(model)
   if @timeline.clocks[id].is_waiting() { fail :still_waiting(model) }
+  id
+}
+
+fn Coordinator.requester_id(self, model: Str, time: Time) -> Id fails Refusal {
+  id = @running_id(model)
+  granted = @timeline.clocks[id].time
+  if time < granted {
+    fail :cannot_rewind(BackwardRequest { model, time, granted })
+  }
+
   id
 }
 

@@ -6,12 +6,13 @@ import ./ticks { Lookahead, Time }
 pub type Id = Size
 
 // A model is running from a grant until its next request.
-pub type Phase = running | awaiting_step
+pub type Phase = running | awaiting_step | awaiting_event
 
 pub data ModelClock {
   lookahead: Lookahead,
   phase: Phase,
-  // While it runs, its last grant. While it waits, the grant that it's waiting for.
+  // While it runs, its last grant. While it waits, the grant that it's waiting for, which a
+  // message brings forward if it awaits an event.
   time: Time,
   granted: Time? = none,
   inputs: Set<Id> = Set(),
@@ -19,7 +20,13 @@ pub data ModelClock {
   listeners: Set<Id> = Set(),
 }
 
-pub fn ModelClock.is_waiting(self) -> Bool { @phase is :awaiting_step }
+pub fn ModelClock.is_waiting(self) -> Bool { @phase is :awaiting_step | :awaiting_event }
 
 // What the model can promise going by its own time.
 pub fn ModelClock.own_promise(self) -> Int { @time + @lookahead }
+
+// The most that the model can promise, given one input's promise. During a fixed step its inputs
+// don't matter, since it gets their messages only at the step's end.
+pub fn ModelClock.promise_given(self, input_promise: Int) -> Int {
+  if @phase is :awaiting_event { min(@time, input_promise) + @lookahead } else { @own_promise() }
+}

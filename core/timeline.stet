@@ -2,7 +2,8 @@
 // payloads, and leaves it to the Coordinator to refuse a bad call.
 
 import sorted { SortedSet }
-import ./model_clock { Id, ModelClock }
+import ./exchange { exchange_promises }
+import ./model_clock { Id, ModelClock, Phase }
 import ./ticks { Lookahead, Time }
 
 pub type Timeline {
@@ -32,14 +33,22 @@ pub fn Timeline.link(edit self, sender: Id, receiver: Id) {
   @clocks[sender].listeners.add(receiver)
 }
 
-pub fn Timeline.request(edit self, id: Id, time: Time) {
+pub fn Timeline.request(edit self, id: Id, phase: Phase, time: Time) {
+  require phase is :awaiting_step | :awaiting_event
   require @clocks[id].phase is :running and time >= @clocks[id].time
 
-  @clocks[id].phase = :awaiting_step
+  @clocks[id].phase = phase
   @clocks[id].time = time
-  @promises[id] = @clocks[id].own_promise()
+  @announce(id)
   @queue_if_ready(id)
-  for listener in @clocks[id].listeners.keys() { @queue_if_ready(listener) }
+}
+
+// Notes that a message has been sent, which may be its receiver's next event.
+pub fn Timeline.note_message(edit self, sender: Id, receiver: Id, time: Time) {
+  require @clocks[receiver].inputs.has(sender) and time >= @promises[sender]
+
+  edit clock = @clocks[receiver]
+  if clock.phase is :awaiting_event { clock.time = min(clock.time, time) }
 }
 
 // Makes the earliest grant that's safe, and returns who got it.
@@ -65,6 +74,19 @@ pub fn Timeline.is_ready(self, id: Id) -> Bool {
 // The input that has promised least. Of several that tie, it's the one that was admitted first.
 pub fn Timeline.slowest_input(self, id: Id) -> Id? {
   @clocks[id].inputs.keys().min_by(input => (@promises[input], input))
+}
+
+// Raises a model's promise as far as its clock now allows, and queues the grants that this frees.
+fn Timeline.announce(edit self, id: Id) {
+  // A model may have thousands of inputs whose promises all rise, and is checked only once.
+  var candidates = Set<Id>()
+  for sender in exchange_promises(@clocks, edit @promises, id) {
+    for listener in @clocks[sender].listeners {
+      if @promises[sender] > @clocks[listener].time { candidates.add(listener) }
+    }
+  }
+
+  for candidate in candidates { @queue_if_ready(candidate) }
 }
 
 fn Timeline.queue_if_ready(edit self, id: Id) {

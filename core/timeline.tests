@@ -14,18 +14,18 @@ fn pump_and_tank() -> Timeline {
 
 test "a step is granted only once the input has promised a later time" {
   var timeline = pump_and_tank()
-  timeline.request(tank, 5)
+  timeline.request(tank, :awaiting_step, 5)
   expect timeline.grant_next() is none
   expect timeline.slowest_input(tank) == pump
 
-  timeline.request(pump, 1)
+  timeline.request(pump, :awaiting_step, 1)
   expect timeline.is_ready(tank)
 }
 
 test "asking for a step promises its end, and the earliest grant goes first" {
   var timeline = pump_and_tank()
-  timeline.request(pump, 100)
-  timeline.request(tank, 50)
+  timeline.request(pump, :awaiting_step, 100)
+  timeline.request(tank, :awaiting_step, 50)
   expect timeline.promises == [105, 51]
   expect timeline.grant_next() == tank
   expect timeline.grant_next() == pump
