@@ -13,18 +13,16 @@ import ./core/refusal
 import ./core/ticks
 import ./core/timeline { Timeline }
 
-pub type EarlySend = refusal.EarlySend
-
-pub type Link = refusal.Link
-
-pub type BackwardRequest = refusal.BackwardRequest
-
 pub const max_time = ticks.max_time
+pub const end_of_time = ticks.end_of_time
 
 pub type Time = ticks.Time
 pub type Lookahead = ticks.Lookahead
 pub type Message<T: Owned> = inbox.Message<T>
 pub type Refusal = refusal.Refusal
+pub type BackwardRequest = refusal.BackwardRequest
+pub type EarlySend = refusal.EarlySend
+pub type Link = refusal.Link
 
 pub data Model {
   name: Text,
@@ -44,7 +42,7 @@ pub data Grant<T: Owned> { model: Text, time: Time, messages: List<Message<T>> }
 pub data Wait { time: Time, neighbor: Text, promise: Int }
 
 // A model that's ready has a grant to be collected by `next_grant`.
-pub type Status = running(Time) | ready(Time) | waiting(Wait)
+pub type Status = running(Time) | ready(Time) | waiting(Wait) | retired
 
 // T is the type of a message's payload. A call that's refused changes nothing.
 pub type Coordinator<T: Owned> {
@@ -72,6 +70,14 @@ fn Coordinator.admit(edit self, models: [Model]) fails Refusal {
   }
 }
 
+// Takes a model out, whether it's running or waiting, so that nobody waits for it any more. What it
+// has sent is still delivered. Returns the messages that it had yet to receive, in order.
+pub fn Coordinator.retire(edit self, model: Str) -> List<Message<T>> fails Refusal {
+  id = @live_id(model)
+  @timeline.retire(id)
+  @inboxes[id].take_through(max_time)
+}
+
 // Returns the earliest grant that's safe to make, or none if there's none until a running model
 // asks to advance. The model that gets it is running until its next request.
 pub fn Coordinator.next_grant(edit self) -> Grant<T>? {
@@ -85,7 +91,7 @@ pub fn Coordinator.next_grant(edit self) -> Grant<T>? {
 pub fn Coordinator.send(edit self, sender: Str, receiver: Str, time: Time, take payload: T)
     fails Refusal {
   from = @running_id(sender)
-  to = @id_of(receiver)
+  to = @live_id(receiver)
   if not @timeline.clocks[to].inputs.has(from) { fail :not_an_input(Link { sender, receiver }) }
   earliest = @timeline.clocks[from].own_promise()
   if time < earliest { fail :breaks_lookahead(EarlySend { sender, time, earliest }) }
@@ -113,6 +119,7 @@ pub fn Coordinator.status(self, model: Str) -> Status fails Refusal {
   time = @timeline.clocks[id].time
   match @timeline.clocks[id].phase {
     :running => :running(time)
+    :retired => :retired
     :awaiting_step | :awaiting_event => {
       if @timeline.is_ready(id) { return :ready(time) }
       slowest = @timeline.slowest_input(id) else panic("a model with no inputs is always ready")
@@ -121,9 +128,15 @@ pub fn Coordinator.status(self, model: Str) -> Status fails Refusal {
   }
 }
 
-// The earliest time that a message which the model has yet to send can have.
+// The earliest time that a message which the model has yet to send can have. Once it has retired,
+// that's `end_of_time`.
 pub fn Coordinator.promise(self, model: Str) -> Int fails Refusal {
   @timeline.promises[@id_of(model)]
+}
+
+// The models that this one may send to, in the order that they were admitted. None has retired.
+pub fn Coordinator.listeners(self, model: Str) -> List<Text> fails Refusal {
+  @timeline.clocks[@id_of(model)].listeners.keys().sorted().map(id => @names[id])
 }
 
 fn Coordinator.check_names(self, newcomers: [Model]) fails Refusal {
@@ -134,7 +147,7 @@ fn Coordinator.check_names(self, newcomers: [Model]) fails Refusal {
 
   for model in newcomers {
     for input in model.inputs {
-      if not new_names.has(input) { _ = @id_of(input) }
+      if not new_names.has(input) { _ = @live_id(input) }
     }
   }
 }
@@ -150,9 +163,15 @@ fn Coordinator.id_of(self, model: Str) -> Id fails Refusal {
   @ids.get(model) else fail :unknown_model(model)
 }
 
+fn Coordinator.live_id(self, model: Str) -> Id fails Refusal {
+  id = @id_of(model)
+  if @timeline.clocks[id].phase is :retired { fail :retired(model) }
+  id
+}
+
 // A request raises the model's promise, so it can't send or ask again until it has its grant.
 fn Coordinator.running_id(self, model: Str) -> Id fails Refusal {
-  id = @id_of(model)
+  id = @live_id(model)
   if @timeline.clocks[id].is_waiting() { fail :still_waiting(model) }
   id
 }

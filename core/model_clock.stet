@@ -1,12 +1,12 @@
 // Where one model stands in simulated time, and whom it's coupled to.
 
-import ./ticks { Lookahead, Time }
+import ./ticks { Lookahead, Time, end_of_time }
 
 // Models are numbered in the order that they were admitted.
 pub type Id = Size
 
 // A model is running from a grant until its next request.
-pub type Phase = running | awaiting_step | awaiting_event
+pub type Phase = running | awaiting_step | awaiting_event | retired
 
 pub data ModelClock {
   lookahead: Lookahead,
@@ -23,7 +23,9 @@ pub data ModelClock {
 pub fn ModelClock.is_waiting(self) -> Bool { @phase is :awaiting_step | :awaiting_event }
 
 // What the model can promise going by its own time.
-pub fn ModelClock.own_promise(self) -> Int { @time + @lookahead }
+pub fn ModelClock.own_promise(self) -> Int {
+  if @phase is :retired { end_of_time } else { @time + @lookahead }
+}
 
 // The most that the model can promise, given one input's promise. During a fixed step its inputs
 // don't matter, since it gets their messages only at the step's end.

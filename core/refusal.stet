@@ -11,6 +11,7 @@ pub type Refusal =
   | name_taken(Text)
   // Each of these models is an input of the next, and the last is an input of the first.
   | zero_lookahead_loop(List<Text>)
+  | retired(Text)
   | still_waiting(Text)
   | cannot_rewind(BackwardRequest)
   | not_an_input(Link)
@@ -22,6 +23,7 @@ Refusal is Shown {
       :unknown_model(name) => "there is no model named {name}"
       :name_taken(name) => "the name {name} is taken"
       :zero_lookahead_loop(names) => "the loop through {names.join(", ")} has no lookahead"
+      :retired(name) => "{name} has retired"
       :still_waiting(name) => "{name} is still waiting for a grant"
       :cannot_rewind(request) =>
         "{request.model} can't go back to {request.time}, as it was granted {request.granted}"

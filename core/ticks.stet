@@ -4,5 +4,8 @@
 // Half of Int's range, so that a time plus a lookahead always fits. In nanoseconds it's 146 years.
 pub const max_time = (1 << 62) - 1
 
+// What a retired model promises. It's later than any time plus any lookahead.
+pub const end_of_time = 2 * max_time + 1
+
 pub type Time = Int where 0 <= it <= max_time
 pub type Lookahead = Int where 0 <= it <= max_time

@@ -33,6 +33,18 @@ pub fn Timeline.link(edit self, sender: Id, receiver: Id) {
   @clocks[sender].listeners.add(receiver)
 }
 
+pub fn Timeline.retire(edit self, id: Id) {
+  @clocks[id].phase = :retired
+  @announce(id)
+  for input in @clocks[id].inputs.keys() { @unlink(input, id) }
+  for listener in @clocks[id].listeners.keys() { @unlink(id, listener) }
+}
+
+fn Timeline.unlink(edit self, sender: Id, receiver: Id) {
+  @clocks[receiver].inputs.swap_remove(sender)
+  @clocks[sender].listeners.swap_remove(receiver)
+}
+
 pub fn Timeline.request(edit self, id: Id, phase: Phase, time: Time) {
   require phase is :awaiting_step | :awaiting_event
   require @clocks[id].phase is :running and time >= @clocks[id].time
@@ -54,7 +66,7 @@ pub fn Timeline.note_message(edit self, sender: Id, receiver: Id, time: Time) {
 // Makes the earliest grant that's safe, and returns who got it.
 pub fn Timeline.grant_next(edit self) -> Id? {
   while @ready.pop_first() is some((time, id)) {
-    // The model may have gained an input since it was queued.
+    // The model may have retired or gained an input since it was queued.
     if @clocks[id].time == time and @is_ready(id) {
       @clocks[id].phase = :running
       @clocks[id].granted = time
