@@ -22,6 +22,7 @@ pub type Message<T: Owned> = inbox.Message<T>
 pub type Refusal = refusal.Refusal
 pub type BackwardRequest = refusal.BackwardRequest
 pub type EarlySend = refusal.EarlySend
+pub type LateLink = refusal.LateLink
 pub type Link = refusal.Link
 
 pub data Model {
@@ -60,7 +61,9 @@ pub fn Coordinator.new(models: [Model]) -> Coordinator<T> fails Refusal {
   coordinator
 }
 
-fn Coordinator.admit(edit self, models: [Model]) fails Refusal {
+// Adds models at any point in a run. Their inputs may be each other, or models that are already
+// here. To let one send to a model that's already here, call `connect`.
+pub fn Coordinator.admit(edit self, models: [Model]) fails Refusal {
   @check_names(models)
   check_loops(models)
 
@@ -68,6 +71,21 @@ fn Coordinator.admit(edit self, models: [Model]) fails Refusal {
   for model in models {
     for input in model.inputs { @timeline.link(@ids[input], @ids[model.name]) }
   }
+}
+
+// Makes the sender an input of the receiver. The sender has to have promised the receiver's
+// `earliest_input`, so either start it there, or let it catch up first.
+pub fn Coordinator.connect(edit self, sender: Str, receiver: Str) fails Refusal {
+  from = @live_id(sender)
+  to = @live_id(receiver)
+  @check_loops_with_link(from, to)
+  promise = @timeline.promises[from]
+  needed = @timeline.earliest_input(to)
+  if promise < needed {
+    fail :sender_behind(LateLink { sender, receiver, promise, needed })
+  }
+
+  @timeline.link(from, to)
 }
 
 // Takes a model out, whether it's running or waiting, so that nobody waits for it any more. What it
@@ -134,11 +152,17 @@ pub fn Coordinator.promise(self, model: Str) -> Int fails Refusal {
   @timeline.promises[@id_of(model)]
 }
 
+// The least that a sender has to have promised to be connected to this model now.
+pub fn Coordinator.earliest_input(self, model: Str) -> Int fails Refusal {
+  @timeline.earliest_input(@live_id(model))
+}
+
 // The models that this one may send to, in the order that they were admitted. None has retired.
 pub fn Coordinator.listeners(self, model: Str) -> List<Text> fails Refusal {
   @timeline.clocks[@id_of(model)].listeners.keys().sorted().map(id => @names[id])
 }
 
+// A retired model's name stays taken, since a newcomer would take its last promise back.
 fn Coordinator.check_names(self, newcomers: [Model]) fails Refusal {
   var new_names = Set<Text>()
   for model in newcomers {
@@ -150,6 +174,20 @@ fn Coordinator.check_names(self, newcomers: [Model]) fails Refusal {
       if not new_names.has(input) { _ = @live_id(input) }
     }
   }
+}
+
+fn Coordinator.check_loops_with_link(self, sender: Id, receiver: Id) fails Refusal {
+  clocks = @timeline.clocks
+  if clocks[sender].lookahead > 0 or clocks[receiver].lookahead > 0 { return }
+
+  var models = List.filled_by(clocks.size, id => Model {
+    name: @names[id],
+    lookahead: clocks[id].lookahead,
+    inputs: clocks[id].inputs.map(input => @names[input]),
+  })
+
+  models[receiver].inputs.push(@names[sender])
+  check_loops(models)
 }
 
 fn Coordinator.add_model(edit self, model: Model) {

@@ -4,6 +4,7 @@ import ./ticks { Time }
 
 pub data BackwardRequest { model: Text, time: Time, granted: Time }
 pub data EarlySend { sender: Text, time: Time, earliest: Int }
+pub data LateLink { sender: Text, receiver: Text, promise: Int, needed: Int }
 pub data Link { sender: Text, receiver: Text }
 
 pub type Refusal =
@@ -16,6 +17,7 @@ pub type Refusal =
   | cannot_rewind(BackwardRequest)
   | not_an_input(Link)
   | breaks_lookahead(EarlySend)
+  | sender_behind(LateLink)
 
 Refusal is Shown {
   fn text(self) -> Text {
@@ -30,6 +32,8 @@ Refusal is Shown {
       :not_an_input(link) => "{link.sender} isn't an input of {link.receiver}"
       :breaks_lookahead(send) =>
         "{send.sender} can't send for {send.time}, as its lookahead reaches to {send.earliest}"
+      :sender_behind(link) =>
+        "{link.sender} has promised {link.promise}, and {link.receiver} needs {link.needed}"
     }
   }
 }

@@ -27,7 +27,7 @@ pub fn Timeline.add(edit self, lookahead: Lookahead, start: Time) {
 }
 
 pub fn Timeline.link(edit self, sender: Id, receiver: Id) {
-  require @clocks[receiver].granted is none
+  require @promises[sender] >= @earliest_input(receiver)
 
   @clocks[receiver].inputs.add(sender)
   @clocks[sender].listeners.add(receiver)
@@ -81,6 +81,15 @@ pub fn Timeline.grant_next(edit self) -> Id? {
 pub fn Timeline.is_ready(self, id: Id) -> Bool {
   clock = @clocks[id]
   clock.is_waiting() and clock.inputs.all(input => @promises[input] > clock.time)
+}
+
+// The least that a new input of a model has to promise. An earlier message could land in the
+// model's past, or wake it soon enough to break its own promise.
+pub fn Timeline.earliest_input(self, id: Id) -> Int {
+  clock = @clocks[id]
+  after_grant = if clock.granted is some(granted) { granted + 1 } else { 0 }
+  if clock.phase is not :awaiting_event { return after_grant }
+  max(after_grant, @promises[id] - clock.lookahead)
 }
 
 // The input that has promised least. Of several that tie, it's the one that was admitted first.
