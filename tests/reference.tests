@@ -1,0 +1,143 @@
+// A slow, plain coordinator to compare the real one with. It shares only the package's data types.
+// It raises promises by classic null messages, a lookahead at a time, and searches for all else.
+
+import timegrant { Grant, Message, Model, Status, Time, Wait, end_of_time }
+
+pub type State = running | step(Time) | next_event(Time) | retired
+
+pub data Member {
+  lookahead: Int,
+  inputs: List<Text>,
+  state: State,
+  granted: Int = -1,
+  promise: Int = 0,
+  mail: List<Message<Int>> = [],
+}
+
+// Each call that can be refused returns whether it was accepted.
+pub data Reference { members: Map<Text, Member> = Map() }
+
+pub fn Reference.admit(edit self, models: [Model]) -> Bool {
+  var next = copy self
+  for model in models {
+    if next.members.has(model.name) { return false }
+    next.members[model.name] = Member {
+      lookahead: model.lookahead,
+      inputs: model.inputs,
+      state: :step(model.start),
+    }
+  }
+
+  if not models.all(model => model.inputs.all(input => next.is_live(input))) { return false }
+  if next.has_zero_loop() { return false }
+  self = next
+  @send_null_messages()
+  true
+}
+
+// Tries the link, and keeps it if no grant or promise that has been made is then in doubt.
+pub fn Reference.connect(edit self, sender: Str, receiver: Str) -> Bool {
+  if not @is_live(sender) or not @is_live(receiver) { return false }
+  var next = copy self
+  next.members[receiver].inputs.push(sender)
+  if next.has_zero_loop() { return false }
+  if @members[sender].promise <= @members[receiver].granted { return false }
+  if next.justified_promise(receiver) < @members[receiver].promise { return false }
+  self = next
+  true
+}
+
+pub fn Reference.retire(edit self, name: Str) -> List<Message<Int>>? {
+  if not @is_live(name) { return none }
+  @members[name].state = :retired
+  @send_null_messages()
+  @members[name].mail
+}
+
+pub fn Reference.send(edit self, receiver: Str, message: Message<Int>) -> Bool {
+  if not @is_running(message.sender) or not @is_live(receiver) { return false }
+  if not @members[receiver].inputs.has(message.sender) { return false }
+  sender = @members[message.sender]
+  if message.time - sender.granted < sender.lookahead { return false }
+  @members[receiver].mail.push(message)
+  @members[receiver].mail.sort_by(each => (each.time, each.sender[..]))
+  true
+}
+
+pub fn Reference.request(edit self, name: Str, time: Time, is_step: Bool) -> Bool {
+  if not @is_running(name) or time < @members[name].granted { return false }
+  @members[name].state = if is_step { :step(time) } else { :next_event(time) }
+  @send_null_messages()
+  true
+}
+
+pub fn Reference.next_grant(edit self) -> Grant<Int>? {
+  ready = @members.keys().filter(name => @status(name) is :ready(_))
+  model = try ready.min_by(name => @members[name].due())
+  edit member = @members[model]
+  time = member.due()
+  messages = member.mail.filter(message => message.time <= time)
+  member.mail.retain(message => message.time > time)
+  member.state = :running
+  member.granted = time
+  Grant { model, time, messages }
+}
+
+pub fn Reference.status(self, name: Str) -> Status {
+  member = @members[name]
+  if member.state is :retired { return :retired }
+  if member.state is :running { return :running(member.granted) }
+  time = member.due()
+  blockers =
+    @members.keys().filter(other => member.inputs.has(other) and @members[other].promise <= time)
+  neighbor = blockers.min_by(other => @members[other].promise) else return :ready(time)
+  :waiting(Wait { time, neighbor, promise: @members[neighbor].promise })
+}
+
+pub fn Reference.is_live(self, name: Str) -> Bool {
+  @members.get(name) is some(member) and member.state is not :retired
+}
+
+fn Reference.is_running(self, name: Str) -> Bool {
+  @members.get(name) is some(member) and member.state is :running
+}
+
+fn Member.due(self) -> Time {
+  match @state {
+    :step(time) => time
+    :next_event(until) => if @mail.first() is some(first) { min(first.time, until) } else { until }
+    :running | :retired => panic("only a waiting model has a grant due")
+  }
+}
+
+fn Reference.justified_promise(self, name: Str) -> Int {
+  member = @members[name]
+  match member.state {
+    :retired => end_of_time
+    :running => member.granted + member.lookahead
+    :step(time) => time + member.lookahead
+    :next_event(_) => {
+      var wake: Int = member.due()
+      for input in member.inputs { wake = min(wake, @members[input].promise) }
+      wake + member.lookahead
+    }
+  }
+}
+
+fn Reference.send_null_messages(edit self) {
+  names = @members.keys()
+  while names.first_where(name => @justified_promise(name) > @members[name].promise)
+      is some(behind) {
+    @members[behind].promise = @justified_promise(behind)
+  }
+}
+
+// Strikes out the models that no remaining model feeds. Any that are left are fed by a loop.
+fn Reference.has_zero_loop(self) -> Bool {
+  var left = @members.keys().filter(name => @is_live(name) and @members[name].lookahead == 0)
+  for _ in 0..@members.size {
+    left = left.filter(name => @members[name].inputs.any(input => left.has(input)))
+  }
+
+  not left.is_empty()
+}
