@@ -6,21 +6,45 @@
 // and is lowered to fit its inputs, as in a search for shortest paths. The work then doesn't depend
 // on how far away the next event is.
 
-import ./model_clock { Id, ModelClock }
+import ./model_clock { Id, ModelClock, links_agree }
+
+// No model promises more than its own time and its inputs' promises allow.
+pub spec fn are_justified(clocks: [ModelClock], promises: [Int]) -> Bool {
+  promises.size == clocks.size
+    and links_agree(clocks)
+    and (every id in 0..clocks.size { promises[id] <= clocks[id].own_promise() })
+    and every id in 0..clocks.size {
+      every input in clocks[id].inputs { promises[id] <= clocks[id].promise_given(promises[input]) }
+    }
+}
 
 // Updates the promises after one model's own time has moved on. Returns the models whose promises
 // may have risen.
 pub fn exchange_promises(clocks: [ModelClock], edit promises: List<Int>, moved: Id) -> List<Id> {
+  proved require are_justified(clocks, promises)
+  claim are_justified(clocks, promises)
+  claim every id in 0..clocks.size { promises[id] >= (old promises)[id] }
+
+  spec before = promises
   raised = raise_dependents(clocks, edit promises, moved)
-  for id in raised { lower_to_inputs(clocks, edit promises, id) }
-  lower_listeners(clocks, edit promises, raised)
+  lower_to_inputs(clocks, edit promises, raised, proof_only(before))
+  lower_listeners(clocks, edit promises, raised, proof_only(before))
   raised
 }
 
 // Raises a model's promise, and each one that it was holding down, as if they had no inputs.
 fn raise_dependents(clocks: [ModelClock], edit promises: List<Int>, moved: Id) -> List<Id> {
+  proved require are_justified(clocks, promises)
+  claim are_in_bounds(clocks, old promises, promises)
+  claim every id in 0..clocks.size { promises[id] == (old promises)[id] or result.has(id) }
+
   var raised = List<Id>(), pending: List<Id> = [moved]
   while pending.pop() is some(id) {
+    invariant are_in_bounds(clocks, old promises, promises)
+    invariant every other in 0..clocks.size {
+      promises[other] == (old promises)[other] or raised.has(other)
+    }
+
     previous = promises[id]
     if previous >= clocks[id].own_promise() { continue }
     promises[id] = clocks[id].own_promise()
@@ -33,21 +57,79 @@ fn raise_dependents(clocks: [ModelClock], edit promises: List<Int>, moved: Id) -
   raised
 }
 
-fn lower_to_inputs(clocks: [ModelClock], edit promises: List<Int>, id: Id) {
-  if clocks[id].phase is not :awaiting_event { return }
-  for input in clocks[id].inputs {
-    promises[id] = min(promises[id], clocks[id].promise_given(promises[input]))
+// Lowers the raised promises to fit their inputs. That settles every link from a model that wasn't
+// raised.
+fn lower_to_inputs(
+  clocks: [ModelClock],
+  edit promises: List<Int>,
+  raised: [Id],
+  before: ProofOnly<List<Int>>,
+) {
+  proved require are_justified(clocks, before) and are_in_bounds(clocks, before, promises)
+  proved require every id in 0..clocks.size { promises[id] == before[id] or raised.has(id) }
+  claim are_in_bounds(clocks, before, promises)
+  claim every id in 0..clocks.size { raised.has(id) or is_heeded(clocks, promises, id) }
+
+  for at, id in raised {
+    invariant are_in_bounds(clocks, before, promises)
+    invariant every other in 0..clocks.size {
+      promises[other] == before[other] or raised.has(other)
+    }
+
+    invariant every done in raised[..at] {
+      done < clocks.size and every input in clocks[done].inputs {
+        raised.has(input) or promises[done] <= clocks[done].promise_given(before[input])
+      }
+    }
+
+    promises[id] = min(promises[id], allowed_promise(clocks[id], promises))
   }
 }
 
-// Passes these models' promises downstream. Taking the lowest first means that each goes only once.
-fn lower_listeners(clocks: [ModelClock], edit promises: List<Int>, senders: [Id]) {
-  var unsent = Heap<(Int, Id)>()
-  for id in senders { unsent.push((promises[id], id), is_lower) }
+// The most that a model can promise, given all of its inputs' promises.
+fn allowed_promise(clock: ModelClock, promises: [Int]) -> Int {
+  proved require every input in clock.inputs { input < promises.size }
+  claim every input in clock.inputs { result <= clock.promise_given(promises[input]) }
+  claim result == clock.own_promise()
+    or any input in clock.inputs { result == clock.promise_given(promises[input]) }
 
-  while unsent.pop(is_lower) is some((promise, id)) {
-    if promise != promises[id] { continue }  // It has been lowered since, and queued again.
-    for listener in clocks[id].listeners {
+  var allowed = clock.own_promise()
+  if clock.phase is not :awaiting_event { return allowed }
+  for input in clock.inputs { allowed = min(allowed, clock.promise_given(promises[input])) }
+  allowed
+}
+
+// Passes the raised promises downstream. Taking the lowest first means that each goes only once.
+fn lower_listeners(
+  clocks: [ModelClock],
+  edit promises: List<Int>,
+  raised: [Id],
+  before: ProofOnly<List<Int>>,
+) {
+  proved require are_justified(clocks, before) and are_in_bounds(clocks, before, promises)
+  proved require every id in 0..clocks.size { raised.has(id) or is_heeded(clocks, promises, id) }
+  claim are_in_bounds(clocks, before, promises)
+  claim every id in 0..clocks.size { is_heeded(clocks, promises, id) }
+
+  var unsent = Heap.of(raised.map(id => (promises[id], id)), is_lower)
+  while unsent.pop(is_lower) is some((promise, sender)) {
+    invariant are_in_bounds(clocks, before, promises)
+    invariant every id in 0..clocks.size {
+      is_heeded(clocks, promises, id) or unsent.items().has((promises[id], id))
+    }
+
+    if promise != promises[sender] { continue }  // It has been lowered since, and queued again.
+    listeners = clocks[sender].listeners
+    for listener in listeners {
+      invariant are_in_bounds(clocks, before, promises) and promises[sender] == promise
+      invariant every id in 0..clocks.size {
+        id == sender or is_heeded(clocks, promises, id) or unsent.items().has((promises[id], id))
+      }
+
+      invariant every done in listeners {
+        _rest.has(done) or promises[done] <= clocks[done].promise_given(promise)
+      }
+
       limit = clocks[listener].promise_given(promise)
       if limit < promises[listener] {
         promises[listener] = limit
@@ -58,3 +140,17 @@ fn lower_listeners(clocks: [ModelClock], edit promises: List<Int>, senders: [Id]
 }
 
 fn is_lower(a: (Int, Id), b: (Int, Id)) -> Bool { a.0 < b.0 }
+
+// Each promise is at least what it was before, and at most what the model's own time allows.
+spec fn are_in_bounds(clocks: [ModelClock], before: [Int], promises: [Int]) -> Bool {
+  before.size == clocks.size
+    and promises.size == clocks.size
+    and every id in 0..clocks.size { before[id] <= promises[id] <= clocks[id].own_promise() }
+}
+
+// None of a sender's listeners promises more than the sender's promise allows.
+spec fn is_heeded(clocks: [ModelClock], promises: [Int], sender: Int) -> Bool {
+  every listener in clocks[sender].listeners {
+    promises[listener] <= clocks[listener].promise_given(promises[sender])
+  }
+}

@@ -32,3 +32,20 @@ pub fn ModelClock.own_promise(self) -> Int {
 pub fn ModelClock.promise_given(self, input_promise: Int) -> Int {
   if @phase is :awaiting_event { min(@time, input_promise) + @lookahead } else { @own_promise() }
 }
+
+// Each link joins two of these models, and is recorded at both ends.
+pub spec fn links_agree(clocks: [ModelClock]) -> Bool {
+  (every id in 0..clocks.size {
+    every input in clocks[id].inputs { input < clocks.size and clocks[input].listeners.has(id) }
+  })
+    and every id in 0..clocks.size {
+      every listener in clocks[id].listeners {
+        listener < clocks.size and clocks[listener].inputs.has(id)
+      }
+    }
+}
+
+// Whether a time is later than any that the model has been granted.
+pub spec fn ModelClock.is_ahead(self, time: Int) -> Bool {
+  if @granted is some(granted) { time > granted }
+}

@@ -2,7 +2,7 @@
 // payloads, and leaves it to the Coordinator to refuse a bad call.
 
 import sorted { SortedSet }
-import ./exchange { exchange_promises }
+import ./exchange { are_justified, exchange_promises }
 import ./model_clock { Id, ModelClock, Phase }
 import ./ticks { Lookahead, Time }
 
@@ -13,6 +13,19 @@ pub type Timeline {
   // The grants that are safe to make, earliest first.
   ready: SortedSet<(Time, Id)>,
 }
+  claim are_justified(@clocks, @promises)
+  // Every input has promised a time after the model's last grant.
+  claim every clock in @clocks {
+    every input in clock.inputs { clock.is_ahead(@promises[input]) }
+  }
+  claim every clock in @clocks {
+    (clock.phase is not :running or clock.granted == clock.time) and clock.is_ahead(clock.time + 1)
+  }
+  // A promise never moves backward.
+  claim every method {
+    @promises.size >= (old @promises).size
+      and every id, promise in old @promises { @promises[id] >= promise }
+  }
 
 pub fn Timeline.new() -> Timeline {
   Timeline { clocks: [], promises: [], ready: SortedSet.new() }
