@@ -8,25 +8,58 @@ pub data Message<T: Owned> { time: Time, sender: Text, payload: T }
 type Queued<T: Owned> { sequence: Int, message: Message<T> }
 
 pub type Inbox<T: Owned> { queue: Heap<Queued<T>>, next_sequence: Int }
+  claim is_heap(@queue.items(), comes_before)
 
-pub fn Inbox.new() -> Inbox<T> { Inbox { queue: Heap(), next_sequence: 0 } }
+// The messages, in no particular order.
+pub spec fn Inbox.messages(self) -> [Message<T>] { @queue.items().map(queued => queued.message) }
+
+pub fn Inbox.new() -> Inbox<T> {
+  claim result.messages().size == 0
+
+  Inbox { queue: Heap(), next_sequence: 0 }
+}
 
 pub fn Inbox.add(edit self, take message: Message<T>) {
+  claim is_permutation(@messages(), (old self).messages() + [old message])
+
   @queue.push(Queued { sequence: @next_sequence, message }, comes_before)
   @next_sequence += 1
 }
 
-pub fn Inbox.earliest_time(self) -> Time? { (try @queue.peek()).message.time }
+pub fn Inbox.earliest_time(self) -> Time? {
+  claim every message in @messages() { result is some(earliest) and earliest <= message.time }
+  claim if result is some(earliest) {
+    any message in @messages() { message.time == earliest }
+  }
+
+  proof heap_root_is_minimum(@queue.items(), comes_before)
+  (try @queue.peek()).message.time
+}
 
 // Removes the messages up to and including a time, and returns them in order.
 pub fn Inbox.take_through(edit self, time: Time) -> List<Message<T>> {
+  claim is_permutation(@messages() + result, (old self).messages())
+  claim every message in result { message.time <= time }
+  claim every message in @messages() { message.time > time }
+  claim are_in_time_order(result)
+
   var taken = List<Message<T>>()
   while @earliest_time() is some(earliest) and earliest <= time {
+    invariant is_permutation(@messages() + taken, (old self).messages())
+    invariant are_in_time_order(taken)
+    invariant every message in taken {
+      message.time <= time and every left in @messages() { message.time <= left.time }
+    }
+
     first = @queue.pop(comes_before) else panic("the queue has an earliest message")
     taken.push(first.message)
   }
 
   taken
+}
+
+pub spec fn are_in_time_order<T: Owned>(messages: [Message<T>]) -> Bool {
+  every i in 1..messages.size { messages[i - 1].time <= messages[i].time }
 }
 
 // Ties go by the sender's name and not by arrival, which depends on whose simulator ran faster.
