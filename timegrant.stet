@@ -7,8 +7,8 @@
 pub module
 
 import graph
-import ./core/inbox { Inbox }
-import ./core/model_clock { Id }
+import ./core/inbox { Inbox, are_in_time_order }
+import ./core/model_clock { Id, ModelClock }
 import ./core/refusal
 import ./core/ticks
 import ./core/timeline { Timeline }
@@ -52,10 +52,37 @@ pub type Coordinator<T: Owned> {
   inboxes: List<Inbox<T>>,
   timeline: Timeline,
 }
+  claim @names.size == @inboxes.size and @names.size == @timeline.clocks.size
+  claim every name, id in @ids { id < @names.size and @names[id] == name }
+  claim every id, name in @names { @ids.get(name) == id }
+  // No message that's on its way is in its receiver's past.
+  claim every id, clock in @timeline.clocks {
+    every message in @inboxes[id].messages() { clock.is_ahead(message.time) }
+  }
+  // A promise never moves backward, and a lookahead never changes.
+  claim every pub method {
+    every name, id in old @ids {
+      @ids.get(name) == id
+        and @timeline.promises[id] >= (old self).timeline.promises[id]
+        and @timeline.clocks[id].lookahead == (old self).timeline.clocks[id].lookahead
+    }
+  }
+  // A model's last grant is remembered until its next one.
+  claim every pub method except [next_grant] {
+    every id, clock in old @timeline.clocks { @timeline.clocks[id].granted == clock.granted }
+  }
+  // Only these three calls add or remove a message.
+  claim every pub method except [send, next_grant, retire] {
+    every id, held in old @inboxes { identical(@inboxes[id], held) }
+  }
 
 // Sets up the models, which may name each other as inputs in any order. Each begins by waiting to
 // be granted its start.
 pub fn Coordinator.new(models: [Model]) -> Coordinator<T> fails Refusal {
+  claim if succeeds {
+    every model in models { result.is_newcomer(model) }
+  }
+
   var coordinator = Coordinator<T> { ids: Map(), names: [], inboxes: [], timeline: Timeline.new() }
   coordinator.admit(models)
   coordinator
@@ -64,18 +91,23 @@ pub fn Coordinator.new(models: [Model]) -> Coordinator<T> fails Refusal {
 // Adds models at any point in a run. Their inputs may be each other, or models that are already
 // here. To let one send to a model that's already here, call `connect`.
 pub fn Coordinator.admit(edit self, models: [Model]) fails Refusal {
+  claim if fails { identical(self, old self) }
+  claim if succeeds {
+    every model in models { @is_newcomer(model) }
+  }
+
   @check_names(models)
   check_loops(models)
 
-  for model in models { @add_model(model) }
-  for model in models {
-    for input in model.inputs { @timeline.link(@ids[input], @ids[model.name]) }
-  }
+  @add_models(models)
+  @link_inputs(models)
 }
 
 // Makes the sender an input of the receiver. The sender has to have promised the receiver's
 // `earliest_input`, so either start it there, or let it catch up first.
 pub fn Coordinator.connect(edit self, sender: Str, receiver: Str) fails Refusal {
+  claim if fails { identical(self, old self) }
+
   from = @live_id(sender)
   to = @live_id(receiver)
   @check_loops_with_link(from, to)
@@ -91,6 +123,11 @@ pub fn Coordinator.connect(edit self, sender: Str, receiver: Str) fails Refusal 
 // Takes a model out, whether it's running or waiting, so that nobody waits for it any more. What it
 // has sent is still delivered. Returns the messages that it had yet to receive, in order.
 pub fn Coordinator.retire(edit self, model: Str) -> List<Message<T>> fails Refusal {
+  claim if fails { identical(self, old self) }
+  claim if succeeds {
+    is_permutation(result, (old self).mail_for(model)) and @keeps_other_mail(old self, model)
+  }
+
   id = @live_id(model)
   @timeline.retire(id)
   @inboxes[id].take_through(max_time)
@@ -99,6 +136,35 @@ pub fn Coordinator.retire(edit self, model: Str) -> List<Message<T>> fails Refus
 // Returns the earliest grant that's safe to make, or none if there's none until a running model
 // asks to advance. The model that gets it is running until its next request.
 pub fn Coordinator.next_grant(edit self) -> Grant<T>? {
+  // No model receives a message at or before a time that it has been granted, or goes back in time.
+  claim if result is some(grant) and (old self).clock_of(grant.model).granted is some(previous) {
+    grant.time >= previous and every message in grant.messages { message.time > previous }
+  }
+
+  claim every name, _ in @ids {
+    if result is some(grant) and grant.model == name {
+      @clock_of(name).granted == grant.time
+    } else {
+      @clock_of(name).granted == (old self).clock_of(name).granted
+    }
+  }
+
+  // Every input has promised a later time.
+  claim if result is some(grant) {
+    every input in @clock_of(grant.model).inputs { @timeline.promises[input] > grant.time }
+  }
+
+  // It delivers exactly the messages that are due, and keeps the rest.
+  claim if result is some(grant) {
+    is_permutation(@mail_for(grant.model) + grant.messages, (old self).mail_for(grant.model))
+      and are_in_time_order(grant.messages)
+      and (every message in grant.messages { message.time <= grant.time })
+      and (every message in @mail_for(grant.model) { message.time > grant.time })
+      and @keeps_other_mail(old self, grant.model)
+  } else {
+    identical(@inboxes, old @inboxes)
+  }
+
   id = try @timeline.grant_next()
   time = @timeline.clocks[id].time
   Grant { model: @names[id], time, messages: @inboxes[id].take_through(time) }
@@ -108,6 +174,19 @@ pub fn Coordinator.next_grant(edit self) -> Grant<T>? {
 // its lookahead.
 pub fn Coordinator.send(edit self, sender: Str, receiver: Str, time: Time, take payload: T)
     fails Refusal {
+  claim succeeds == (old self).may_send(sender, receiver, time)
+  claim if fails { identical(self, old self) }
+
+  // No accepted message breaks its sender's promise.
+  claim if succeeds { time >= (old self).promise(sender) }
+
+  claim if succeeds {
+    is_permutation(
+      @mail_for(receiver),
+      (old self).mail_for(receiver) + [Message { time, sender, payload: old payload }],
+    ) and @keeps_other_mail(old self, receiver)
+  }
+
   from = @running_id(sender)
   to = @live_id(receiver)
   if not @timeline.clocks[to].inputs.has(from) { fail :not_an_input(Link { sender, receiver }) }
@@ -120,6 +199,8 @@ pub fn Coordinator.send(edit self, sender: Str, receiver: Str, time: Time, take 
 
 // Asks for a grant of exactly this time, whatever messages arrive on the way.
 pub fn Coordinator.request_step(edit self, model: Str, to: Time) fails Refusal {
+  claim if fails { identical(self, old self) }
+
   id = @requester_id(model, to)
   @timeline.request(id, :awaiting_step, to)
 }
@@ -127,12 +208,21 @@ pub fn Coordinator.request_step(edit self, model: Str, to: Time) fails Refusal {
 // Asks for a grant at the time of the model's next message, or at `until` if none comes sooner.
 // That's the time of its own next event, or the end of the run if it only reacts to others.
 pub fn Coordinator.request_next_event(edit self, model: Str, until: Time) fails Refusal {
+  claim if fails { identical(self, old self) }
+
   id = @requester_id(model, until)
   @timeline.request(id, :awaiting_event, min(until, @inboxes[id].earliest_time() else until))
 }
 
 // Says what a model is doing. A wait names the input that has promised least.
 pub fn Coordinator.status(self, model: Str) -> Status fails Refusal {
+  // The neighbor that's blamed is an input whose promise really stands in the way.
+  claim if succeeds and result is :waiting(wait) {
+    @clock_of(model).inputs.has(@ids[wait.neighbor])
+      and wait.promise == @promise(wait.neighbor)
+      and wait.promise <= wait.time
+  }
+
   id = @id_of(model)
   time = @timeline.clocks[id].time
   match @timeline.clocks[id].phase {
@@ -164,6 +254,8 @@ pub fn Coordinator.listeners(self, model: Str) -> List<Text> fails Refusal {
 
 // A retired model's name stays taken, since a newcomer would take its last promise back.
 fn Coordinator.check_names(self, newcomers: [Model]) fails Refusal {
+  claim if succeeds { @are_names_free(newcomers) }
+
   var new_names = Set<Text>()
   for model in newcomers {
     if @ids.has(model.name) or not new_names.add(model.name) { fail :name_taken(model.name) }
@@ -190,11 +282,35 @@ fn Coordinator.check_loops_with_link(self, sender: Id, receiver: Id) fails Refus
   check_loops(models)
 }
 
-fn Coordinator.add_model(edit self, model: Model) {
-  @ids[model.name] = @names.size
-  @names.push(model.name)
-  @inboxes.push(Inbox.new())
-  @timeline.add(model.lookahead, model.start)
+fn Coordinator.add_models(edit self, models: [Model]) {
+  proved require @are_names_free(models)
+  claim every model in models { @is_newcomer(model) }
+
+  for at, model in models {
+    invariant @names.size == @inboxes.size and @names.size == @timeline.clocks.size
+    invariant @names.size == old @names.size + at
+    invariant every i in 0..at {
+      id = old @names.size + i
+      @ids.get(models[i].name) == id
+        and @timeline.clocks[id].lookahead == models[i].lookahead
+        and @inboxes[id].messages().size == 0
+    }
+
+    @ids[model.name] = @names.size
+    @names.push(model.name)
+    @inboxes.push(Inbox.new())
+    @timeline.add(model.lookahead, model.start)
+  }
+}
+
+fn Coordinator.link_inputs(edit self, models: [Model]) {
+  claim every id, clock in old @timeline.clocks {
+    @timeline.clocks[id].lookahead == clock.lookahead
+  }
+
+  for model in models {
+    for input in model.inputs { @timeline.link(@ids[input], @ids[model.name]) }
+  }
 }
 
 fn Coordinator.id_of(self, model: Str) -> Id fails Refusal {
@@ -239,4 +355,36 @@ fn check_loops(models: [Model]) fails Refusal {
   if graph.dependency_order(names.keys(), links) is :cycle(members) {
     fail :zero_lookahead_loop(members)
   }
+}
+
+// The claims above are written in these terms.
+
+spec fn Coordinator.clock_of(self, model: Str) -> ModelClock { @timeline.clocks[@ids[model]] }
+
+spec fn Coordinator.mail_for(self, model: Str) -> [Message<T>] { @inboxes[@ids[model]].messages() }
+
+spec fn Coordinator.keeps_other_mail(self, before: Coordinator<T>, model: Str) -> Bool {
+  every id, held in before.inboxes { id == @ids[model] or identical(@inboxes[id], held) }
+}
+
+spec fn Coordinator.are_names_free(self, models: [Model]) -> Bool {
+  every i, model in models {
+    not @ids.has(model.name) and every j in 0..i { models[j].name != model.name }
+  }
+}
+
+spec fn Coordinator.is_newcomer(self, model: Model) -> Bool {
+  @ids.has(model.name)
+    and @clock_of(model.name).lookahead == model.lookahead
+    and @mail_for(model.name).size == 0
+}
+
+spec fn Coordinator.may_send(self, sender: Str, receiver: Str, time: Int) -> Bool {
+  if not @ids.has(sender) or not @ids.has(receiver) { return false }
+  (from, to) = (@clock_of(sender), @clock_of(receiver))
+  from.phase is :running
+    and to.phase is not :retired
+    and to.inputs.has(@ids[sender])
+    and from.granted is some(granted)
+    and time - granted >= from.lookahead
 }
