@@ -292,7 +292,7 @@ fn Coordinator.add_models(edit self, models: [Model]) {
     invariant every i in 0..at {
       id = old @names.size + i
       @ids.get(models[i].name) == id
-        and @timeline.clocks[id].lookahead == models[i].lookahead
+        and is_fresh(@timeline.clocks[id], models[i])
         and @inboxes[id].messages().size == 0
     }
 
@@ -304,9 +304,8 @@ fn Coordinator.add_models(edit self, models: [Model]) {
 }
 
 fn Coordinator.link_inputs(edit self, models: [Model]) {
-  claim every id, clock in old @timeline.clocks {
-    @timeline.clocks[id].lookahead == clock.lookahead
-  }
+  proved require every model in models { @is_newcomer(model) }
+  claim every model in models { @is_newcomer(model) }
 
   for model in models {
     for input in model.inputs { @timeline.link(@ids[input], @ids[model.name]) }
@@ -375,8 +374,15 @@ spec fn Coordinator.are_names_free(self, models: [Model]) -> Bool {
 
 spec fn Coordinator.is_newcomer(self, model: Model) -> Bool {
   @ids.has(model.name)
-    and @clock_of(model.name).lookahead == model.lookahead
+    and is_fresh(@clock_of(model.name), model)
     and @mail_for(model.name).size == 0
+}
+
+spec fn is_fresh(clock: ModelClock, model: Model) -> Bool {
+  clock.lookahead == model.lookahead
+    and clock.time == model.start
+    and clock.phase is :awaiting_step
+    and clock.granted is none
 }
 
 spec fn Coordinator.may_send(self, sender: Str, receiver: Str, time: Int) -> Bool {

@@ -14,10 +14,12 @@ pub type Timeline {
   ready: SortedSet<(Time, Id)>,
 }
   claim are_justified(@clocks, @promises)
+  claim every promise in @promises { promise >= 0 }
   // Every input has promised a time after the model's last grant.
   claim every clock in @clocks {
     every input in clock.inputs { clock.is_ahead(@promises[input]) }
   }
+  // A running model is at its last grant, and no model is behind it.
   claim every clock in @clocks {
     (clock.phase is not :running or clock.granted == clock.time) and clock.is_ahead(clock.time + 1)
   }
@@ -40,8 +42,10 @@ pub fn Timeline.add(edit self, lookahead: Lookahead, start: Time) {
 }
 
 pub fn Timeline.link(edit self, sender: Id, receiver: Id) {
-  require @promises[sender] >= @earliest_input(receiver)
+  proved require sender < @clocks.size and receiver < @clocks.size
+  proved require @promises[sender] >= @earliest_input(receiver)
 
+  prove @clocks[receiver].is_ahead(@promises[sender])
   @clocks[receiver].inputs.add(sender)
   @clocks[sender].listeners.add(receiver)
 }
@@ -59,8 +63,8 @@ fn Timeline.unlink(edit self, sender: Id, receiver: Id) {
 }
 
 pub fn Timeline.request(edit self, id: Id, phase: Phase, time: Time) {
-  require phase is :awaiting_step | :awaiting_event
-  require @clocks[id].phase is :running and time >= @clocks[id].time
+  proved require phase is :awaiting_step | :awaiting_event
+  proved require @clocks[id].phase is :running and time >= @clocks[id].time
 
   @clocks[id].phase = phase
   @clocks[id].time = time
@@ -70,7 +74,7 @@ pub fn Timeline.request(edit self, id: Id, phase: Phase, time: Time) {
 
 // Notes that a message has been sent, which may be its receiver's next event.
 pub fn Timeline.note_message(edit self, sender: Id, receiver: Id, time: Time) {
-  require @clocks[receiver].inputs.has(sender) and time >= @promises[sender]
+  proved require @clocks[receiver].inputs.has(sender) and time >= @promises[sender]
 
   edit clock = @clocks[receiver]
   if clock.phase is :awaiting_event { clock.time = min(clock.time, time) }
