@@ -107,6 +107,7 @@ pub fn Coordinator.admit(edit self, models: [Model]) fails Refusal {
 // `earliest_input`, so either start it there, or let it catch up first.
 pub fn Coordinator.connect(edit self, sender: Str, receiver: Str) fails Refusal {
   claim if fails { identical(self, old self) }
+  claim if succeeds { @clock_of(receiver).inputs.has(@ids[sender]) }
 
   from = @live_id(sender)
   to = @live_id(receiver)
@@ -200,6 +201,9 @@ pub fn Coordinator.send(edit self, sender: Str, receiver: Str, time: Time, take 
 // Asks for a grant of exactly this time, whatever messages arrive on the way.
 pub fn Coordinator.request_step(edit self, model: Str, to: Time) fails Refusal {
   claim if fails { identical(self, old self) }
+  claim if succeeds {
+    @clock_of(model).phase is :awaiting_step and @clock_of(model).time == to
+  }
 
   id = @requester_id(model, to)
   @timeline.request(id, :awaiting_step, to)
@@ -209,6 +213,12 @@ pub fn Coordinator.request_step(edit self, model: Str, to: Time) fails Refusal {
 // That's the time of its own next event, or the end of the run if it only reacts to others.
 pub fn Coordinator.request_next_event(edit self, model: Str, until: Time) fails Refusal {
   claim if fails { identical(self, old self) }
+  claim if succeeds {
+    due = @clock_of(model).time
+    @clock_of(model).phase is :awaiting_event
+      and due <= until
+      and every message in @mail_for(model) { due <= message.time }
+  }
 
   id = @requester_id(model, until)
   @timeline.request(id, :awaiting_event, min(until, @inboxes[id].earliest_time() else until))
