@@ -173,7 +173,7 @@ pub fn Coordinator.next_grant(edit self) -> Grant<T>? {
 
 // Sends a message from a running model. Its time has to be at least the sender's last grant plus
 // its lookahead.
-pub fn Coordinator.send(edit self, sender: Str, receiver: Str, time: Time, take payload: T)
+pub fn Coordinator.send(edit self, sender: Str, receiver: Str, time: Int, take payload: T)
     fails Refusal {
   claim succeeds == (old self).may_send(sender, receiver, time)
   claim if fails { identical(self, old self) }
@@ -193,13 +193,14 @@ pub fn Coordinator.send(edit self, sender: Str, receiver: Str, time: Time, take 
   if not @timeline.clocks[to].inputs.has(from) { fail :not_an_input(Link { sender, receiver }) }
   earliest = @timeline.clocks[from].own_promise()
   if time < earliest { fail :breaks_lookahead(EarlySend { sender, time, earliest }) }
+  if time > max_time { fail :past_max_time(time) }
 
   @timeline.note_message(from, to, time)
   @inboxes[to].add(Message { time, sender, payload })
 }
 
 // Asks for a grant of exactly this time, whatever messages arrive on the way.
-pub fn Coordinator.request_step(edit self, model: Str, to: Time) fails Refusal {
+pub fn Coordinator.request_step(edit self, model: Str, to: Int) fails Refusal {
   claim if fails { identical(self, old self) }
   claim if succeeds {
     @clock_of(model).phase is :awaiting_step and @clock_of(model).time == to
@@ -211,7 +212,7 @@ pub fn Coordinator.request_step(edit self, model: Str, to: Time) fails Refusal {
 
 // Asks for a grant at the time of the model's next message, or at `until` if none comes sooner.
 // That's the time of its own next event, or the end of the run if it only reacts to others.
-pub fn Coordinator.request_next_event(edit self, model: Str, until: Time) fails Refusal {
+pub fn Coordinator.request_next_event(edit self, model: Str, until: Int) fails Refusal {
   claim if fails { identical(self, old self) }
   claim if succeeds {
     due = @clock_of(model).time
@@ -282,14 +283,16 @@ fn Coordinator.check_loops_with_link(self, sender: Id, receiver: Id) fails Refus
   clocks = @timeline.clocks
   if clocks[sender].lookahead > 0 or clocks[receiver].lookahead > 0 { return }
 
-  var models = List.filled_by(clocks.size, id => Model {
-    name: @names[id],
-    lookahead: clocks[id].lookahead,
-    inputs: clocks[id].inputs.map(input => @names[input]),
+  // A new loop can only pass through models that the receiver reaches with no delay.
+  reached = graph.reachable([receiver], id => {
+    clocks[id].listeners.keys().filter(listener => clocks[listener].lookahead == 0)
   })
 
-  models[receiver].inputs.push(@names[sender])
-  check_loops(models)
+  check_loops(reached.map(id => {
+    var inputs = clocks[id].inputs.map(input => @names[input])
+    if id == receiver { inputs.push(@names[sender]) }
+    Model { name: @names[id], lookahead: 0, inputs }
+  }))
 }
 
 fn Coordinator.add_models(edit self, models: [Model]) {
@@ -339,13 +342,14 @@ fn Coordinator.running_id(self, model: Str) -> Id fails Refusal {
   id
 }
 
-fn Coordinator.requester_id(self, model: Str, time: Time) -> Id fails Refusal {
+fn Coordinator.requester_id(self, model: Str, time: Int) -> Id fails Refusal {
   id = @running_id(model)
   granted = @timeline.clocks[id].time
   if time < granted {
     fail :cannot_rewind(BackwardRequest { model, time, granted })
   }
 
+  if time > max_time { fail :past_max_time(time) }
   id
 }
 
@@ -402,5 +406,5 @@ spec fn Coordinator.may_send(self, sender: Str, receiver: Str, time: Int) -> Boo
     and to.phase is not :retired
     and to.inputs.has(@ids[sender])
     and from.granted is some(granted)
-    and time - granted >= from.lookahead
+    and granted + from.lookahead <= time <= max_time
 }

@@ -1,9 +1,9 @@
 // Why a Coordinator turned a call down.
 
-import ./ticks { Time }
+import ./ticks { Time, max_time }
 
-pub data BackwardRequest { model: Text, time: Time, granted: Time }
-pub data EarlySend { sender: Text, time: Time, earliest: Int }
+pub data BackwardRequest { model: Text, time: Int, granted: Time }
+pub data EarlySend { sender: Text, time: Int, earliest: Int }
 pub data LateLink { sender: Text, receiver: Text, promise: Int, needed: Int }
 pub data Link { sender: Text, receiver: Text }
 
@@ -15,6 +15,7 @@ pub type Refusal =
   | retired(Text)
   | still_waiting(Text)
   | cannot_rewind(BackwardRequest)
+  | past_max_time(Int)
   | not_an_input(Link)
   | breaks_lookahead(EarlySend)
   | sender_behind(LateLink)
@@ -29,6 +30,7 @@ Refusal is Shown {
       :still_waiting(name) => "{name} is still waiting for a grant"
       :cannot_rewind(request) =>
         "{request.model} can't go back to {request.time}, as it was granted {request.granted}"
+      :past_max_time(time) => "{time} is after the last time, which is {max_time}"
       :not_an_input(link) => "{link.sender} isn't an input of {link.receiver}"
       :breaks_lookahead(send) =>
         "{send.sender} can't send for {send.time}, as its lookahead reaches to {send.earliest}"

@@ -65,3 +65,17 @@ test "a group with one bad model admits nobody" {
   expect plant.admit([rain, Model { name: "pump", lookahead: 1 }]) fails :name_taken("pump")
   expect plant.status("rain") fails :unknown_model("rain")
 }
+
+test "models can come and go by the thousand" {
+  var plant = started([Model { name: "road", lookahead: 0 }])
+  for time in 1..=20_000 {
+    car = "car{time}"
+    plant.admit([Model { name: car, lookahead: 0, start: time }])
+    plant.connect(car, "road")
+    plant.request_step("road", time)
+    expect grants(edit plant) == "{car} {time}"
+    plant.send(car, "road", time, "passed")
+    _ = plant.retire(car)
+    expect grants(edit plant) == "road {time} (passed)"
+  }
+}

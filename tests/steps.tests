@@ -82,3 +82,18 @@ test "the last time and the longest lookahead don't overflow" {
   expect grants(edit plant) == "pump {max_time} (last)"
   expect plant.promise("pump") == 2 * max_time
 }
+
+test "a time that's out of range is refused" {
+  var plant = pump_and_tank()
+  (negative, huge) = each((-1, max_time + 1), (Int.min_value(), Int.max_value()))
+  expect plant.send("pump", "tank", negative, "open") fails :breaks_lookahead(_)
+  expect plant.request_step("pump", negative) fails :cannot_rewind(_)
+  expect plant.send("pump", "tank", huge, "open") fails :past_max_time(_)
+  expect plant.request_next_event("pump", until: huge) fails :past_max_time(_)
+}
+
+test "a refusal says what would have been accepted" {
+  var plant = pump_and_tank(), reason = ""
+  plant.send("pump", "tank", 4, "open") catch refusal { reason = "{refusal}" }
+  expect reason == "pump can't send for 4, as its lookahead reaches to 5"
+}
