@@ -32,7 +32,6 @@ pub fn Inbox.earliest_time(self) -> Time? {
     any message in @messages() { message.time == earliest }
   }
 
-  proof heap_root_is_minimum(@queue.items(), comes_before)
   (try @queue.peek()).message.time
 }
 
