@@ -11,4 +11,16 @@
 4. A loop of models with zero total lookahead is rejected.
 5. Every accepted message is delivered once and in order, or handed back when its receiver retires.
 6. Nobody waits without cause: each wait names a neighbor that could still send in time, and the models are never all stuck.
-7. What a model is granted and delivered doesn't depend on which simulator runs faster.
+7. For a fixed set of models, what each is granted and delivered doesn't depend on which simulator runs faster.
+
+## Other rules
+- A model that's waiting for a grant can't send, or change its request. It can be retired.
+- A model may ask for its current time again, and is granted it with no messages.
+- A request for the next event always has a limit. With none, an idle model would promise never to send again, and could then never take a new input.
+- A message goes to one receiver, so a newcomer gets nothing that was sent before it joined.
+- A send to a retired model is refused. What a model sent before it retired is still delivered.
+- A retired model's name can't be used again, and a small record of it is kept for the rest of the run.
+- A model may be its own input, if it has some lookahead. Naming or connecting an input twice is the same as doing so once.
+- A loop with no lookahead is refused midway too, by `admit` and by `connect`.
+- When grants tie for earliest, or inputs tie for the least promise, the model that was admitted first is chosen.
+- A grant counts only once `next_grant` has returned it. Until then, a new input can make a ready model wait again.

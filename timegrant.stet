@@ -35,7 +35,7 @@ pub data Model {
   start: Time = 0,
 }
 
-// Leave to advance to a time. It comes with all of the model's remaining messages up to and
+// Permission to advance to a time. It comes with all of the model's remaining messages up to and
 // including that time: by time, then by the sender's name, then in the order that they were sent.
 pub data Grant<T: Owned> { model: Text, time: Time, messages: List<Message<T>> }
 
