@@ -1,4 +1,4 @@
-import timegrant { LateLink, Model, Wait }
+import timegrant { LateLink, Model, Wait, max_time }
 import ./helpers { grants, pump_and_tank, started }
 
 test "a newcomer's first grant waits for its inputs, and carries what they've sent it" {
@@ -78,4 +78,16 @@ test "models can come and go by the thousand" {
     _ = plant.retire(car)
     expect grants(edit plant) == "road {time} (passed)"
   }
+}
+
+test "a model that has been granted the last time needs a new input to promise more than that" {
+  var plant = started([Model { name: "tank", lookahead: 1, start: max_time }])
+  expect plant.earliest_input("tank") == max_time + 1
+  plant.admit([
+    Model { name: "rain", lookahead: 0, start: max_time },
+    Model { name: "hose", lookahead: 1, start: max_time },
+  ])
+
+  expect plant.connect("rain", "tank") fails :sender_behind(_)
+  plant.connect("hose", "tank")
 }

@@ -1,17 +1,28 @@
 // Makes long runs of calls, both good and bad, on a Coordinator and on the plain Reference.
 
 import random { Rng }
-import timegrant { Coordinator, Message, Model, Refusal, Time }
+import timegrant { Coordinator, Lookahead, Model, Refusal, Time, max_time }
 import ./reference { Reference }
+
+// A run's times count up from `origin`, in units that are picked from `units`. So do its
+// lookaheads, from zero.
+table Scale  | origin: Time  | units: List<Int> {
+  small      | 0             | [1]
+  last_ticks | max_time - 40 | [1]
+  huge       | 0             | [max_time / 21]
+  mixed      | 0             | [1, 1, 1, 1 << 31, max_time / 21, max_time / 3]
+}
 
 type Trial {
   rng: Rng,
+  scale: Scale,
   real: Coordinator<Int>,
-  plain: Reference = Reference {},
+  plain: Reference,
   // These two are what the real one has said so far. They check it without the Reference.
   granted: Map<Text, Time> = Map(),
   promised: Map<Text, Int> = Map(),
   deliveries: Int = 0,
+  deliveries_at_max_time: Int = 0,
 }
 
 fn accepts(call: fn() fails Refusal) -> Bool {
@@ -26,11 +37,18 @@ fn Trial.pick_name(edit self) -> Text {
   "m{@rng.below(30)}"
 }
 
-// It's near the model's last grant, so that ties are common, and sometimes before it.
-fn Trial.pick_time(edit self, name: Str) -> Time {
+fn Trial.pick_unit(edit self) -> Int { @scale.units[@rng.below(@scale.units.size)] }
+
+// It's a few units from the model's last grant, so that ties are common, and sometimes before it.
+// One that would be out of range is the last time, or the tick after that.
+fn Trial.pick_time(edit self, name: Str) -> Int {
   reach = if @rng.chance(0.2) { 40 } else { 5 }
-  max((@granted.get(name) else 0) + @rng.between(-1, reach), 0)
+  offset = i128(@rng.between(-1, reach)) * @pick_unit()
+  time = offset + (@granted.get(name) else @scale.origin)
+  if time > max_time { max_time + @rng.below(2) } else { Int(max(time, 0)) }
 }
+
+fn Trial.pick_lookahead(edit self) -> Lookahead { @rng.below(4) * @pick_unit() }
 
 fn Trial.admit(edit self) {
   names = List.filled_by(@rng.between(1, 4), _ => "m{@rng.below(30)}")
@@ -38,7 +56,8 @@ fn Trial.admit(edit self) {
   for name in names {
     neighbor = @pick_name()
     inputs = (names + [neighbor]).filter(_ => @rng.chance(0.3))
-    models.push(Model { name, lookahead: @rng.below(4), inputs, start: @pick_time(neighbor) })
+    lookahead = @pick_lookahead()
+    models.push(Model { name, lookahead, inputs, start: min(@pick_time(neighbor), max_time) })
   }
 
   expect accepts(() => @real.admit(models)) == @plain.admit(models)
@@ -70,7 +89,7 @@ fn Trial.send(edit self, payload: Int) {
 
   time = @pick_time(sender)
   is_accepted = accepts(() => @real.send(sender, receiver, time, payload))
-  expect is_accepted == @plain.send(receiver, Message { time, sender, payload })
+  expect is_accepted == @plain.send(sender, receiver, time, payload)
   if is_accepted { expect time >= @promised[sender] }
 }
 
@@ -94,11 +113,13 @@ fn Trial.next_grant(edit self) {
 
   @granted[grant.model] = grant.time
   @deliveries += grant.messages.size
+  @deliveries_at_max_time += grant.messages.count(message => message.time == max_time)
 }
 
 fn Trial.check_every_model(edit self) {
   for name, member in @plain.members {
     expect @real.status(name) == @plain.status(name)
+    expect @real.listeners(name) == @plain.listeners(name)
     promise = @real.promise(name)
     expect promise == member.promise
     if @promised.put(name, promise) is some(previous) { expect promise >= previous }
@@ -112,9 +133,9 @@ fn Trial.check_every_model(edit self) {
   }
 }
 
-// Returns how many messages were delivered.
-fn run_trial(seed: Int) -> Int {
-  var trial = Trial { rng: random.new(seed), real: Coordinator<Int>.new([]) }
+fn run_trial(seed: Int, scale: Scale) -> Trial {
+  plain = Reference { skips_gaps: scale is :mixed }
+  var trial = Trial { rng: random.new(seed), scale, real: Coordinator<Int>.new([]), plain }
   while trial.plain.members.size < 3 { trial.admit() }
   for call in 0..500 {
     trial.check_every_model()
@@ -129,14 +150,29 @@ fn run_trial(seed: Int) -> Int {
     }
   }
 
-  trial.deliveries
+  trial
 }
 
 test "any run of calls keeps the rules, and agrees with classic null messages" {
   set_time_limit(120s)
   var deliveries = 0
-  for seed in 0..300 { deliveries += run_trial(seed) }
+  for seed in 0..300 { deliveries += run_trial(seed, :small).deliveries }
 
   // Runs in which nearly every call was refused would show little.
   expect deliveries > 3000
+}
+
+test "so does a run that reaches the last time, or has huge lookaheads" {
+  set_time_limit(120s)
+  scale = each(Scale.last_ticks, :huge, :mixed)
+  trials = List.filled_by(300, seed => run_trial(seed, scale))
+  expect trials.sum(trial => trial.deliveries) > 2000
+  expect trials.sum(trial => trial.deliveries_at_max_time) > 50
+}
+
+// These seeds change with each `stet test --for`.
+test "so does a run from any seed" (seed: Int, scale: Scale) {
+  set_time_limit(120s)
+  var trial = run_trial(seed, scale)
+  trial.check_every_model()
 }

@@ -1,7 +1,7 @@
 // A slow, plain coordinator to compare the real one with. It shares only the package's data types.
 // It raises promises by classic null messages, a lookahead at a time, and searches for all else.
 
-import timegrant { Grant, Message, Model, Status, Time, Wait, end_of_time }
+import timegrant { Grant, Message, Model, Status, Time, Wait, end_of_time, max_time }
 
 pub type State = running | step(Time) | next_event(Time) | retired
 
@@ -15,7 +15,12 @@ pub data Member {
 }
 
 // Each call that can be refused returns whether it was accepted.
-pub data Reference { members: Map<Text, Member> = Map() }
+pub data Reference {
+  members: Map<Text, Member> = Map(),
+  // Null messages would take years to cross a long gap by short lookaheads. With this set, all the
+  // promises start again from the end of time after each call, and fall until they're justified.
+  skips_gaps: Bool = false,
+}
 
 pub fn Reference.admit(edit self, models: [Model]) -> Bool {
   var next = copy self
@@ -54,18 +59,20 @@ pub fn Reference.retire(edit self, name: Str) -> List<Message<Int>>? {
   @members[name].mail
 }
 
-pub fn Reference.send(edit self, receiver: Str, message: Message<Int>) -> Bool {
-  if not @is_running(message.sender) or not @is_live(receiver) { return false }
-  if not @members[receiver].inputs.has(message.sender) { return false }
-  sender = @members[message.sender]
-  if message.time - sender.granted < sender.lookahead { return false }
-  @members[receiver].mail.push(message)
+pub fn Reference.send(edit self, sender: Str, receiver: Str, time: Int, payload: Int) -> Bool {
+  if not @is_running(sender) or not @is_live(receiver) { return false }
+  if not @members[receiver].inputs.has(sender) { return false }
+  if time > max_time or time - @members[sender].granted < @members[sender].lookahead {
+    return false
+  }
+
+  @members[receiver].mail.push(Message { time, sender, payload })
   @members[receiver].mail.sort_by(each => (each.time, each.sender[..]))
   true
 }
 
-pub fn Reference.request(edit self, name: Str, time: Time, is_step: Bool) -> Bool {
-  if not @is_running(name) or time < @members[name].granted { return false }
+pub fn Reference.request(edit self, name: Str, time: Int, is_step: Bool) -> Bool {
+  if not @is_running(name) or time < @members[name].granted or time > max_time { return false }
   @members[name].state = if is_step { :step(time) } else { :next_event(time) }
   @send_null_messages()
   true
@@ -92,6 +99,11 @@ pub fn Reference.status(self, name: Str) -> Status {
     @members.keys().filter(other => member.inputs.has(other) and @members[other].promise <= time)
   neighbor = blockers.min_by(other => @members[other].promise) else return :ready(time)
   :waiting(Wait { time, neighbor, promise: @members[neighbor].promise })
+}
+
+pub fn Reference.listeners(self, name: Str) -> List<Text> {
+  if not @is_live(name) { return [] }
+  @members.keys().filter(other => @is_live(other) and @members[other].inputs.has(name))
 }
 
 pub fn Reference.is_live(self, name: Str) -> Bool {
@@ -126,9 +138,13 @@ fn Reference.justified_promise(self, name: Str) -> Int {
 
 fn Reference.send_null_messages(edit self) {
   names = @members.keys()
-  while names.first_where(name => @justified_promise(name) > @members[name].promise)
-      is some(behind) {
-    @members[behind].promise = @justified_promise(behind)
+  if @skips_gaps {
+    for name in names { @members[name].promise = end_of_time }
+  }
+
+  while names.first_where(name => @justified_promise(name) != @members[name].promise)
+      is some(stale) {
+    @members[stale].promise = @justified_promise(stale)
   }
 }
 
