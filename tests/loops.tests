@@ -1,4 +1,5 @@
-import timegrant { Coordinator, Lookahead, Model }
+import random { Rng }
+import timegrant { Coordinator, Lookahead, Model, Refusal }
 import ./helpers { grants }
 
 fn control_loop(plant_lookahead: Lookahead) -> List<Model> {
@@ -35,9 +36,27 @@ fn ends_instant_walk(models: [Model], model: Model, links: Int) -> Bool {
     )
 }
 
-fn reported_loop(models: [Model]) -> List<Text> {
-  _ = Coordinator<Text>.new(models) catch :zero_lookahead_loop(names) { return names }
+fn has_instant_loop(models: [Model]) -> Bool {
+  models.any(model => ends_instant_walk(models, model, models.size))
+}
+
+fn reported_loop(call: fn() fails Refusal) -> List<Text> {
+  call() catch :zero_lookahead_loop(names) { return names }
   []
+}
+
+// `models` is what the call would leave. It has to be refused just if they have a loop with no
+// lookahead, and then has to name one.
+fn expect_loop_verdict(models: [Model], call: fn() fails Refusal) {
+  members = reported_loop(call)
+  expect members.is_empty() != has_instant_loop(models)
+  expect Set.of(members).size == members.size
+  for index, name in members {
+    next = members[(index + 1) % members.size]
+    expect models.any(
+      model => model.name == next and model.lookahead == 0 and model.inputs.has(name)
+    )
+  }
 }
 
 test "of all setups of three models, just those with such a loop are rejected" {
@@ -51,13 +70,65 @@ test "of all setups of three models, just those with such a loop are rejected" {
       models.push(Model { name, lookahead: bits >> 3, inputs })
     }
 
-    members = reported_loop(models)
-    expect members.is_empty() != models.any(model => ends_instant_walk(models, model, 3))
-    for index, name in members {
-      next = members[(index + 1) % members.size]
-      expect models.any(
-        model => model.name == next and model.lookahead == 0 and model.inputs.has(name)
-      )
+    expect_loop_verdict(models, () => { _ = Coordinator<Text>.new(models) })
+  }
+}
+
+// Most have no lookahead, and they have about one input each, so loops of any length turn up.
+fn random_newcomers(edit rng: Rng, present: [Model]) -> List<Model> {
+  new_names = List.filled_by(rng.between(1, 8), index => "m{present.size + index}")
+  names = present.map(model => model.name) + new_names
+  new_names.map(name => Model {
+    name,
+    lookahead: if rng.chance(0.8) { 0 } else { 1 },
+    inputs: List.filled_by(rng.below(3), _ => names[rng.below(names.size)]),
+  })
+}
+
+test "in a network that grows, just the calls that would close such a loop are refused" {
+  var rng = random.new(each(0..300)), plant = Coordinator<Text>.new([]), models = List<Model>()
+  while models.size < 10 {
+    newcomers = random_newcomers(edit rng, models)
+    expect_loop_verdict(models + newcomers, () => plant.admit(newcomers))
+    if has_instant_loop(newcomers) { continue }
+    models += newcomers
+
+    for _ in 0..4 {
+      (from, to) = (rng.below(models.size), rng.below(models.size))
+      var linked = copy models
+      linked[to].inputs.push_unique(models[from].name)
+      expect_loop_verdict(linked, () => plant.connect(models[from].name, models[to].name))
+      if not has_instant_loop(linked) { models = linked }
     }
   }
+}
+
+test "a loop of 20,000 models is found at setup and by connect, until one of them retires" {
+  names = List.filled_by(20_000, index => "m{index}")
+  var chain = List.filled_by(names.size, index => Model {
+    name: names[index],
+    lookahead: 0,
+    inputs: names[max(index - 1, 0)..index],
+  })
+
+  (first, last) = (names[0], names[names.size - 1])
+  var plant = Coordinator<Text>.new(chain.reversed())
+  expect reported_loop(() => plant.connect(last, first)) == names
+  _ = plant.retire("m7")
+  plant.connect(last, first)
+
+  chain[0].inputs.push(last)
+  expect reported_loop(() => { _ = Coordinator<Text>.new(chain) }) == names
+}
+
+test "a search for loops doesn't follow each of 2^100 paths" {
+  var ladder = List<Model>(), rung = List<Text>()
+  for level in 0..100 {
+    inputs = replace(edit rung, ["left{level}", "right{level}"])
+    for name in rung { ladder.push(Model { name, lookahead: 0, inputs }) }
+  }
+
+  var plant = Coordinator<Text>.new(ladder.reversed())
+  plant.connect("right0", "left0")
+  expect plant.connect("right99", "left0") fails :zero_lookahead_loop(_)
 }
