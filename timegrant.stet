@@ -59,6 +59,15 @@ pub type Coordinator<T: Owned> {
   claim every id, clock in @timeline.clocks {
     every message in @inboxes[id].messages() { clock.is_ahead(message.time) }
   }
+  // A retired model has no mail, and stays retired.
+  claim every id, clock in @timeline.clocks {
+    if clock.phase is :retired { @inboxes[id].messages().size == 0 }
+  }
+  claim every pub method {
+    every id, clock in old @timeline.clocks {
+      if clock.phase is :retired { @timeline.clocks[id].phase is :retired }
+    }
+  }
   // A promise never moves backward, and a lookahead never changes.
   claim every pub method {
     every name, id in old @ids {
@@ -124,9 +133,16 @@ pub fn Coordinator.connect(edit self, sender: Str, receiver: Str) fails Refusal 
 // Takes a model out, whether it's running or waiting, so that nobody waits for it any more. What it
 // has sent is still delivered. Returns the messages that it had yet to receive, in order.
 pub fn Coordinator.retire(edit self, model: Str) -> List<Message<T>> fails Refusal {
+  claim succeeds == (old self).is_live(model)
   claim if fails { identical(self, old self) }
+  claim if succeeds { @clock_of(model).phase is :retired }
+
+  // It hands back all of the model's mail, and keeps none.
   claim if succeeds {
-    is_permutation(result, (old self).mail_for(model)) and @keeps_other_mail(old self, model)
+    is_permutation(result, (old self).mail_for(model))
+      and are_in_time_order(result)
+      and @mail_for(model).size == 0
+      and @keeps_other_mail(old self, model)
   }
 
   id = @live_id(model)
@@ -149,6 +165,9 @@ pub fn Coordinator.next_grant(edit self) -> Grant<T>? {
       @clock_of(name).granted == (old self).clock_of(name).granted
     }
   }
+
+  // Only a model that's waiting gets a grant, so one that has retired never does.
+  claim if result is some(grant) { (old self).clock_of(grant.model).is_waiting() }
 
   // Every input has promised a later time.
   claim if result is some(grant) {
@@ -375,6 +394,10 @@ fn check_loops(models: [Model]) fails Refusal {
 spec fn Coordinator.clock_of(self, model: Str) -> ModelClock { @timeline.clocks[@ids[model]] }
 
 spec fn Coordinator.mail_for(self, model: Str) -> [Message<T>] { @inboxes[@ids[model]].messages() }
+
+spec fn Coordinator.is_live(self, model: Str) -> Bool {
+  @ids.has(model) and @clock_of(model).phase is not :retired
+}
 
 spec fn Coordinator.keeps_other_mail(self, before: Coordinator<T>, model: Str) -> Bool {
   every id, held in before.inboxes { id == @ids[model] or identical(@inboxes[id], held) }
