@@ -80,6 +80,10 @@ pub type Coordinator<T: Owned> {
   claim every pub method except [next_grant] {
     every id, clock in old @timeline.clocks { @timeline.clocks[id].granted == clock.granted }
   }
+  // Only these three calls add or remove an input.
+  claim every pub method except [admit, connect, retire] { @keeps_inputs(old self) }
+  // Only `admit` adds a model.
+  claim every pub method except [admit] { identical(@names, old @names) }
   // Only these three calls add or remove a message.
   claim every pub method except [send, next_grant, retire] {
     every id, held in old @inboxes { identical(@inboxes[id], held) }
@@ -89,7 +93,9 @@ pub type Coordinator<T: Owned> {
 // be granted its start.
 pub fn Coordinator.new(models: [Model]) -> Coordinator<T> fails Refusal {
   claim if succeeds {
-    every model in models { result.is_newcomer(model) }
+    result.names == models.map(model => model.name) and every model in models {
+      result.is_newcomer(model) and result.has_declared_inputs(model)
+    }
   }
 
   var coordinator = Coordinator<T> { ids: Map(), names: [], inboxes: [], timeline: Timeline.new() }
@@ -102,8 +108,11 @@ pub fn Coordinator.new(models: [Model]) -> Coordinator<T> fails Refusal {
 pub fn Coordinator.admit(edit self, models: [Model]) fails Refusal {
   claim if fails { identical(self, old self) }
   claim if succeeds {
-    every model in models { @is_newcomer(model) }
+    @names == old @names + models.map(model => model.name)
+      and every model in models { @is_newcomer(model) and @has_declared_inputs(model) }
   }
+
+  claim @keeps_inputs(old self)
 
   @check_names(models)
   check_loops(models)
@@ -116,7 +125,16 @@ pub fn Coordinator.admit(edit self, models: [Model]) fails Refusal {
 // `earliest_input`, so either start it there, or let it catch up first.
 pub fn Coordinator.connect(edit self, sender: Str, receiver: Str) fails Refusal {
   claim if fails { identical(self, old self) }
-  claim if succeeds { @clock_of(receiver).inputs.has(@ids[sender]) }
+
+  // It adds that one input, and no other.
+  claim if succeeds {
+    every to in 0..@names.size {
+      every from: Id {
+        @has_link(from, to)
+          == ((old self).has_link(from, to) or (from == @ids[sender] and to == @ids[receiver]))
+      }
+    }
+  }
 
   from = @live_id(sender)
   to = @live_id(receiver)
@@ -136,6 +154,16 @@ pub fn Coordinator.retire(edit self, model: Str) -> List<Message<T>> fails Refus
   claim succeeds == (old self).is_live(model)
   claim if fails { identical(self, old self) }
   claim if succeeds { @clock_of(model).phase is :retired }
+
+  // It removes the links to and from the model, and no others.
+  claim if succeeds {
+    every to in 0..@names.size {
+      every from: Id {
+        @has_link(from, to)
+          == ((old self).has_link(from, to) and from != @ids[model] and to != @ids[model])
+      }
+    }
+  }
 
   // It hands back all of the model's mail, and keeps none.
   claim if succeeds {
@@ -279,6 +307,12 @@ pub fn Coordinator.earliest_input(self, model: Str) -> Int fails Refusal {
 
 // The models that this one may send to, in the order that they were admitted. None has retired.
 pub fn Coordinator.listeners(self, model: Str) -> List<Text> fails Refusal {
+  claim succeeds == @ids.has(model)
+  claim if succeeds {
+    (every name in result { @ids.has(name) })
+      and every to, name in @names { result.has(name) == @has_link(@ids[model], to) }
+  }
+
   @timeline.clocks[@id_of(model)].listeners.keys().sorted().map(id => @names[id])
 }
 
@@ -316,9 +350,16 @@ fn Coordinator.check_loops_with_link(self, sender: Id, receiver: Id) fails Refus
 
 fn Coordinator.add_models(edit self, models: [Model]) {
   proved require @are_names_free(models)
-  claim every model in models { @is_newcomer(model) }
+  claim @names == old @names + models.map(model => model.name)
+  claim every model in models {
+    @is_newcomer(model) and @clock_of(model.name).inputs.size == 0
+  }
+
+  claim @keeps_inputs(old self)
 
   for at, model in models {
+    invariant @names == old @names + models[..at].map(done => done.name)
+    invariant @keeps_inputs(old self)
     invariant @names.size == @inboxes.size and @names.size == @timeline.clocks.size
     invariant @names.size == old @names.size + at
     invariant every i in 0..at {
@@ -326,6 +367,7 @@ fn Coordinator.add_models(edit self, models: [Model]) {
       @ids.get(models[i].name) == id
         and is_fresh(@timeline.clocks[id], models[i])
         and @inboxes[id].messages().size == 0
+        and @timeline.clocks[id].inputs.size == 0
     }
 
     @ids[model.name] = @names.size
@@ -335,12 +377,28 @@ fn Coordinator.add_models(edit self, models: [Model]) {
   }
 }
 
+// The models are the last ones that were added.
 fn Coordinator.link_inputs(edit self, models: [Model]) {
-  proved require every model in models { @is_newcomer(model) }
-  claim every model in models { @is_newcomer(model) }
+  spec first = old @names.size - models.size
+  proved require first >= 0 and every at, model in models { @names[first + at] == model.name }
+  proved require every model in models {
+    @is_newcomer(model) and @clock_of(model.name).inputs.size == 0
+  }
 
-  for model in models {
-    for input in model.inputs { @timeline.link(@ids[input], @ids[model.name]) }
+  claim every model in models { @is_newcomer(model) and @has_declared_inputs(model) }
+  claim every to in 0..first {
+    identical(@timeline.clocks[to].inputs, (old @timeline.clocks)[to].inputs)
+  }
+
+  for at, model in models {
+    invariant @timeline.clocks.size == @names.size
+    invariant every done in models[..at] { @has_declared_inputs(done) }
+    invariant every to in 0..@names.size {
+      first <= to < first + at
+        or identical(@timeline.clocks[to].inputs, (old @timeline.clocks)[to].inputs)
+    }
+
+    @timeline.link_all(model.inputs.map(input => @ids[input]), @ids[model.name])
   }
 }
 
@@ -397,6 +455,22 @@ spec fn Coordinator.mail_for(self, model: Str) -> [Message<T>] { @inboxes[@ids[m
 
 spec fn Coordinator.is_live(self, model: Str) -> Bool {
   @ids.has(model) and @clock_of(model).phase is not :retired
+}
+
+spec fn Coordinator.has_link(self, from: Id, to: Id) -> Bool {
+  @timeline.clocks[to].inputs.has(from)
+}
+
+spec fn Coordinator.has_declared_inputs(self, model: Model) -> Bool {
+  (every input in model.inputs { @ids.has(input) })
+    and every from, name in @names { @has_link(from, @ids[model.name]) == model.inputs.has(name) }
+}
+
+spec fn Coordinator.keeps_inputs(self, before: Coordinator<T>) -> Bool {
+  @timeline.clocks.size >= before.timeline.clocks.size
+    and every id, clock in before.timeline.clocks {
+      identical(@timeline.clocks[id].inputs, clock.inputs)
+    }
 }
 
 spec fn Coordinator.keeps_other_mail(self, before: Coordinator<T>, model: Str) -> Bool {

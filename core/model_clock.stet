@@ -49,3 +49,16 @@ pub spec fn links_agree(clocks: [ModelClock]) -> Bool {
 pub spec fn ModelClock.is_ahead(self, time: Int) -> Bool {
   if @granted is some(granted) { time > granted }
 }
+
+// Nothing but the links may differ.
+pub spec fn have_same_times(clocks: [ModelClock], before: [ModelClock]) -> Bool {
+  clocks.size == before.size
+    and every id in 0..before.size { clocks[id].has_same_times(before[id]) }
+}
+
+pub spec fn ModelClock.has_same_times(self, other: ModelClock) -> Bool {
+  @lookahead == other.lookahead
+    and @phase == other.phase
+    and @time == other.time
+    and @granted == other.granted
+}

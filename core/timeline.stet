@@ -3,7 +3,7 @@
 
 import sorted { SortedSet }
 import ./exchange { are_justified, exchange_promises }
-import ./model_clock { Id, ModelClock, Phase }
+import ./model_clock { Id, ModelClock, Phase, have_same_times }
 import ./ticks { Lookahead, Time }
 
 pub type Timeline {
@@ -50,11 +50,78 @@ pub fn Timeline.link(edit self, sender: Id, receiver: Id) {
   @clocks[sender].listeners.add(receiver)
 }
 
+pub fn Timeline.link_all(edit self, senders: [Id], receiver: Id) {
+  proved require receiver < @clocks.size and every sender in senders { sender < @clocks.size }
+  proved require @clocks[receiver].granted is none and @clocks[receiver].phase is :awaiting_step
+  claim have_same_times(@clocks, old @clocks) and identical(@promises, old @promises)
+  claim every to, clock in old @clocks {
+    to == receiver or identical(@clocks[to].inputs, clock.inputs)
+  }
+
+  claim every from: Id {
+    @clocks[receiver].inputs.has(from)
+      == ((old @clocks)[receiver].inputs.has(from) or senders.has(from))
+  }
+
+  for sender in senders { @link(sender, receiver) }
+}
+
 pub fn Timeline.retire(edit self, id: Id) {
+  claim @clocks.size == old @clocks.size
+  claim every to, clock in old @clocks {
+    every from: Id {
+      @clocks[to].inputs.has(from) == (clock.inputs.has(from) and from != id and to != id)
+    }
+  }
+
   @clocks[id].phase = :retired
   @announce(id)
-  for input in @clocks[id].inputs.keys() { @unlink(input, id) }
-  for listener in @clocks[id].listeners.keys() { @unlink(id, listener) }
+  @unlink_inputs(id)
+  @unlink_listeners(id)
+}
+
+fn Timeline.unlink_inputs(edit self, id: Id) {
+  claim have_same_times(@clocks, old @clocks) and identical(@promises, old @promises)
+  claim every to, clock in old @clocks {
+    every from: Id {
+      @clocks[to].inputs.has(from) == (clock.inputs.has(from) and to != id)
+    }
+  }
+
+  inputs = @clocks[id].inputs.keys()
+  for at, input in inputs {
+    invariant have_same_times(@clocks, old @clocks)
+    invariant every to, clock in old @clocks {
+      every from: Id {
+        @clocks[to].inputs.has(from)
+          == (clock.inputs.has(from) and not (to == id and inputs[..at].has(from)))
+      }
+    }
+
+    @unlink(input, id)
+  }
+}
+
+fn Timeline.unlink_listeners(edit self, id: Id) {
+  claim have_same_times(@clocks, old @clocks) and identical(@promises, old @promises)
+  claim every to, clock in old @clocks {
+    every from: Id {
+      @clocks[to].inputs.has(from) == (clock.inputs.has(from) and from != id)
+    }
+  }
+
+  listeners = @clocks[id].listeners.keys()
+  for at, listener in listeners {
+    invariant have_same_times(@clocks, old @clocks)
+    invariant every to, clock in old @clocks {
+      every from: Id {
+        @clocks[to].inputs.has(from)
+          == (clock.inputs.has(from) and not (from == id and listeners[..at].has(to)))
+      }
+    }
+
+    @unlink(id, listener)
+  }
 }
 
 fn Timeline.unlink(edit self, sender: Id, receiver: Id) {
