@@ -59,6 +59,12 @@ pub type Coordinator<T: Owned> {
   claim every id, clock in @timeline.clocks {
     every message in @inboxes[id].messages() { clock.is_ahead(message.time) }
   }
+  // A model that awaits an event is never due after one of its messages.
+  claim every id, clock in @timeline.clocks {
+    every message in @inboxes[id].messages() {
+      if clock.phase is :awaiting_event { clock.time <= message.time }
+    }
+  }
   // A retired model has no mail, and stays retired.
   claim every id, clock in @timeline.clocks {
     if clock.phase is :retired { @inboxes[id].messages().size == 0 }
@@ -112,7 +118,7 @@ pub fn Coordinator.admit(edit self, models: [Model]) fails Refusal {
       and every model in models { @is_newcomer(model) and @has_declared_inputs(model) }
   }
 
-  claim @keeps_inputs(old self)
+  claim @keeps_inputs(old self) and @keeps_times(old self)
 
   @check_names(models)
   check_loops(models)
@@ -125,6 +131,7 @@ pub fn Coordinator.admit(edit self, models: [Model]) fails Refusal {
 // `earliest_input`, so either start it there, or let it catch up first.
 pub fn Coordinator.connect(edit self, sender: Str, receiver: Str) fails Refusal {
   claim if fails { identical(self, old self) }
+  claim @keeps_times(old self)
 
   // It adds that one input, and no other.
   claim if succeeds {
@@ -153,7 +160,9 @@ pub fn Coordinator.connect(edit self, sender: Str, receiver: Str) fails Refusal 
 pub fn Coordinator.retire(edit self, model: Str) -> List<Message<T>> fails Refusal {
   claim succeeds == (old self).is_live(model)
   claim if fails { identical(self, old self) }
-  claim if succeeds { @clock_of(model).phase is :retired }
+  claim if succeeds {
+    @clock_of(model).phase is :retired and @keeps_other_times(old self, model)
+  }
 
   // It removes the links to and from the model, and no others.
   claim if succeeds {
@@ -194,8 +203,15 @@ pub fn Coordinator.next_grant(edit self) -> Grant<T>? {
     }
   }
 
-  // Only a model that's waiting gets a grant, so one that has retired never does.
-  claim if result is some(grant) { (old self).clock_of(grant.model).is_waiting() }
+  // A grant is for the time that its model was waiting for, so one that has retired gets none.
+  claim if result is some(grant) {
+    (old self).clock_of(grant.model).phase is :awaiting_step | :awaiting_event
+      and grant.time == (old self).clock_of(grant.model).time
+      and @clock_of(grant.model).phase is :running
+      and @keeps_other_times(old self, grant.model)
+  } else {
+    @keeps_times(old self)
+  }
 
   // Every input has promised a later time.
   claim if result is some(grant) {
@@ -235,6 +251,15 @@ pub fn Coordinator.send(edit self, sender: Str, receiver: Str, time: Int, take p
     ) and @keeps_other_mail(old self, receiver)
   }
 
+  // The message brings its receiver's grant forward if it's the next event, and changes no other.
+  claim if succeeds {
+    (before, after) = ((old self).clock_of(receiver), @clock_of(receiver))
+    after.phase == before.phase
+      and after.time
+        == (if before.phase is :awaiting_event { min(before.time, time) } else { before.time })
+      and @keeps_other_times(old self, receiver)
+  }
+
   from = @running_id(sender)
   to = @live_id(receiver)
   if not @timeline.clocks[to].inputs.has(from) { fail :not_an_input(Link { sender, receiver }) }
@@ -248,7 +273,9 @@ pub fn Coordinator.send(edit self, sender: Str, receiver: Str, time: Int, take p
 
 // Asks for a grant of exactly this time, whatever messages arrive on the way.
 pub fn Coordinator.request_step(edit self, model: Str, to: Int) fails Refusal {
+  claim succeeds == (old self).may_request(model, to)
   claim if fails { identical(self, old self) }
+  claim if succeeds { @keeps_other_times(old self, model) }
   claim if succeeds {
     @clock_of(model).phase is :awaiting_step and @clock_of(model).time == to
   }
@@ -260,12 +287,15 @@ pub fn Coordinator.request_step(edit self, model: Str, to: Int) fails Refusal {
 // Asks for a grant at the time of the model's next message, or at `until` if none comes sooner.
 // That's the time of its own next event, or the end of the run if it only reacts to others.
 pub fn Coordinator.request_next_event(edit self, model: Str, until: Int) fails Refusal {
+  claim succeeds == (old self).may_request(model, until)
   claim if fails { identical(self, old self) }
+  claim if succeeds { @keeps_other_times(old self, model) }
   claim if succeeds {
     due = @clock_of(model).time
     @clock_of(model).phase is :awaiting_event
       and due <= until
-      and every message in @mail_for(model) { due <= message.time }
+      and (every message in @mail_for(model) { due <= message.time })
+      and (due == until or any message in @mail_for(model) { due == message.time })
   }
 
   id = @requester_id(model, until)
@@ -355,11 +385,11 @@ fn Coordinator.add_models(edit self, models: [Model]) {
     @is_newcomer(model) and @clock_of(model.name).inputs.size == 0
   }
 
-  claim @keeps_inputs(old self)
+  claim @keeps_inputs(old self) and @keeps_times(old self)
 
   for at, model in models {
     invariant @names == old @names + models[..at].map(done => done.name)
-    invariant @keeps_inputs(old self)
+    invariant @keeps_inputs(old self) and @keeps_times(old self)
     invariant @names.size == @inboxes.size and @names.size == @timeline.clocks.size
     invariant @names.size == old @names.size + at
     invariant every i in 0..at {
@@ -386,12 +416,13 @@ fn Coordinator.link_inputs(edit self, models: [Model]) {
   }
 
   claim every model in models { @is_newcomer(model) and @has_declared_inputs(model) }
+  claim @keeps_times(old self)
   claim every to in 0..first {
     identical(@timeline.clocks[to].inputs, (old @timeline.clocks)[to].inputs)
   }
 
   for at, model in models {
-    invariant @timeline.clocks.size == @names.size
+    invariant @timeline.clocks.size == @names.size and @keeps_times(old self)
     invariant every done in models[..at] { @has_declared_inputs(done) }
     invariant every to in 0..@names.size {
       first <= to < first + at
@@ -473,6 +504,18 @@ spec fn Coordinator.keeps_inputs(self, before: Coordinator<T>) -> Bool {
     }
 }
 
+// Each model is still running at the same time, waiting for the same grant, or retired.
+spec fn Coordinator.keeps_times(self, before: Coordinator<T>) -> Bool {
+  @timeline.clocks.size >= before.timeline.clocks.size
+    and every id, clock in before.timeline.clocks { @timeline.clocks[id].has_same_times(clock) }
+}
+
+spec fn Coordinator.keeps_other_times(self, before: Coordinator<T>, model: Str) -> Bool {
+  every id, clock in before.timeline.clocks {
+    id == @ids[model] or @timeline.clocks[id].has_same_times(clock)
+  }
+}
+
 spec fn Coordinator.keeps_other_mail(self, before: Coordinator<T>, model: Str) -> Bool {
   every id, held in before.inboxes { id == @ids[model] or identical(@inboxes[id], held) }
 }
@@ -504,4 +547,11 @@ spec fn Coordinator.may_send(self, sender: Str, receiver: Str, time: Int) -> Boo
     and to.inputs.has(@ids[sender])
     and from.granted is some(granted)
     and granted + from.lookahead <= time <= max_time
+}
+
+spec fn Coordinator.may_request(self, model: Str, time: Int) -> Bool {
+  @ids.has(model)
+    and @clock_of(model).phase is :running
+    and @clock_of(model).granted is some(granted)
+    and granted <= time <= max_time
 }

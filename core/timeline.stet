@@ -68,6 +68,7 @@ pub fn Timeline.link_all(edit self, senders: [Id], receiver: Id) {
 
 pub fn Timeline.retire(edit self, id: Id) {
   claim @clocks.size == old @clocks.size
+  claim every other, clock in old @clocks { other == id or @clocks[other].has_same_times(clock) }
   claim every to, clock in old @clocks {
     every from: Id {
       @clocks[to].inputs.has(from) == (clock.inputs.has(from) and from != id and to != id)
