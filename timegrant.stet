@@ -317,7 +317,7 @@ pub fn Coordinator.status(self, model: Str) -> Status fails Refusal {
     :running => :running(time)
     :retired => :retired
     :awaiting_step | :awaiting_event => {
-      if @timeline.is_ready(id) { return :ready(time) }
+      if @timeline.clocks[id].is_ready(@timeline.promises) { return :ready(time) }
       slowest = @timeline.slowest_input(id) else panic("a model with no inputs is always ready")
       :waiting(Wait { time, neighbor: @names[slowest], promise: @timeline.promises[slowest] })
     }
@@ -327,6 +327,23 @@ pub fn Coordinator.status(self, model: Str) -> Status fails Refusal {
 // The earliest time that a message which the model has yet to send can have. Once it has retired,
 // that's `end_of_time`.
 pub fn Coordinator.promise(self, model: Str) -> Int fails Refusal {
+  claim succeeds == @ids.has(model)
+  claim if succeeds { result == @timeline.promises[@ids[model]] }
+
+  // It's a lookahead after the soonest that the model could act, which is sooner than its own time
+  // only if an input could wake it.
+  claim if succeeds {
+    clock = @clock_of(model)
+    wake = result - clock.lookahead
+    match clock.phase {
+      :retired => result == end_of_time
+      :running | :awaiting_step => wake == clock.time
+      :awaiting_event => wake <= clock.time
+        and (every input in clock.inputs { wake <= @timeline.promises[input] })
+        and (wake == clock.time or any input in clock.inputs { wake == @timeline.promises[input] })
+    }
+  }
+
   @timeline.promises[@id_of(model)]
 }
 

@@ -18,11 +18,22 @@ pub spec fn are_justified(clocks: [ModelClock], promises: [Int]) -> Bool {
     }
 }
 
+// A model promises all that it can: only its own time or an input's promise holds it down.
+pub spec fn is_tight(clocks: [ModelClock], promises: [Int], id: Int) -> Bool {
+  promises[id] >= clocks[id].own_promise()
+    or any input in clocks[id].inputs { promises[id] >= clocks[id].promise_given(promises[input]) }
+}
+
+pub spec fn are_tight(clocks: [ModelClock], promises: [Int]) -> Bool {
+  every id in 0..clocks.size { is_tight(clocks, promises, id) }
+}
+
 // Updates the promises after one model's own time has moved on. Returns the models whose promises
 // may have risen.
 pub fn exchange_promises(clocks: [ModelClock], edit promises: List<Int>, moved: Id) -> List<Id> {
   proved require are_justified(clocks, promises)
-  claim are_justified(clocks, promises)
+  proved require every id in 0..clocks.size { id == moved or is_tight(clocks, promises, id) }
+  claim are_justified(clocks, promises) and are_tight(clocks, promises)
   claim every id in 0..clocks.size { promises[id] >= (old promises)[id] }
 
   spec before = promises
@@ -35,7 +46,8 @@ pub fn exchange_promises(clocks: [ModelClock], edit promises: List<Int>, moved: 
 // Raises a model's promise, and each one that it was holding down, as if they had no inputs.
 fn raise_dependents(clocks: [ModelClock], edit promises: List<Int>, moved: Id) -> List<Id> {
   proved require are_justified(clocks, promises)
-  claim are_in_bounds(clocks, old promises, promises)
+  proved require every id in 0..clocks.size { id == moved or is_tight(clocks, promises, id) }
+  claim are_in_bounds(clocks, old promises, promises) and are_tight(clocks, promises)
   claim every id in 0..clocks.size { promises[id] == (old promises)[id] or result.has(id) }
 
   var raised = List<Id>(), pending: List<Id> = [moved]
@@ -45,11 +57,26 @@ fn raise_dependents(clocks: [ModelClock], edit promises: List<Int>, moved: Id) -
       promises[other] == (old promises)[other] or raised.has(other)
     }
 
+    invariant every other in 0..clocks.size {
+      promises[other] == (old promises)[other] or promises[other] == clocks[other].own_promise()
+    }
+
+    invariant every other in 0..clocks.size {
+      is_tight(clocks, promises, other) or pending.has(other)
+    }
+
     previous = promises[id]
     if previous >= clocks[id].own_promise() { continue }
     promises[id] = clocks[id].own_promise()
     raised.push(id)
-    for listener in clocks[id].listeners {
+    listeners = clocks[id].listeners
+    for listener in listeners {
+      invariant every other in 0..clocks.size {
+        is_tight(clocks, promises, other)
+          or pending.has(other)
+          or (_rest.has(other) and promises[other] == clocks[other].promise_given(previous))
+      }
+
       if promises[listener] == clocks[listener].promise_given(previous) { pending.push(listener) }
     }
   }
@@ -67,10 +94,12 @@ fn lower_to_inputs(
 ) {
   proved require are_justified(clocks, before) and are_in_bounds(clocks, before, promises)
   proved require every id in 0..clocks.size { promises[id] == before[id] or raised.has(id) }
-  claim are_in_bounds(clocks, before, promises)
+  proved require are_tight(clocks, promises)
+  claim are_in_bounds(clocks, before, promises) and are_tight(clocks, promises)
   claim every id in 0..clocks.size { raised.has(id) or is_heeded(clocks, promises, id) }
 
   for at, id in raised {
+    invariant are_in_bounds(clocks, before, promises) and are_tight(clocks, promises)
     invariant every other in 0..clocks.size {
       promises[other] == before[other] or raised.has(other)
     }
@@ -107,12 +136,13 @@ fn lower_listeners(
 ) {
   proved require are_justified(clocks, before) and are_in_bounds(clocks, before, promises)
   proved require every id in 0..clocks.size { raised.has(id) or is_heeded(clocks, promises, id) }
-  claim are_in_bounds(clocks, before, promises)
+  proved require are_tight(clocks, promises)
+  claim are_in_bounds(clocks, before, promises) and are_tight(clocks, promises)
   claim every id in 0..clocks.size { is_heeded(clocks, promises, id) }
 
   var unsent = Heap.of(raised.map(id => (promises[id], id)), is_lower)
   while unsent.pop(is_lower) is some((promise, sender)) {
-    invariant are_in_bounds(clocks, before, promises)
+    invariant are_in_bounds(clocks, before, promises) and are_tight(clocks, promises)
     invariant every id in 0..clocks.size {
       is_heeded(clocks, promises, id) or unsent.items().has((promises[id], id))
     }
@@ -121,6 +151,7 @@ fn lower_listeners(
     listeners = clocks[sender].listeners
     for listener in listeners {
       invariant are_in_bounds(clocks, before, promises) and promises[sender] == promise
+      invariant are_tight(clocks, promises)
       invariant every id in 0..clocks.size {
         id == sender or is_heeded(clocks, promises, id) or unsent.items().has((promises[id], id))
       }

@@ -22,6 +22,11 @@ pub data ModelClock {
 
 pub fn ModelClock.is_waiting(self) -> Bool { @phase is :awaiting_step | :awaiting_event }
 
+// Whether it's waiting for a time that all of its inputs have promised to stay clear of.
+pub fn ModelClock.is_ready(self, promises: [Int]) -> Bool {
+  @is_waiting() and @inputs.all(input => promises[input] > @time)
+}
+
 // What the model can promise going by its own time.
 pub fn ModelClock.own_promise(self) -> Int {
   if @phase is :retired { end_of_time } else { @time + @lookahead }

@@ -2,18 +2,20 @@
 // payloads, and leaves it to the Coordinator to refuse a bad call.
 
 import sorted { SortedSet }
-import ./exchange { are_justified, exchange_promises }
+import ./exchange { are_justified, are_tight, exchange_promises, is_tight }
 import ./model_clock { Id, ModelClock, Phase, have_same_times }
 import ./ticks { Lookahead, Time }
+
+type ReadyQueue = SortedSet<(Time, Id)>
 
 pub type Timeline {
   pub readonly clocks: List<ModelClock>,
   // For each model, the earliest time that a message which it has yet to send can have.
   pub readonly promises: List<Int>,
   // The grants that are safe to make, earliest first.
-  ready: SortedSet<(Time, Id)>,
+  ready: ReadyQueue,
 }
-  claim are_justified(@clocks, @promises)
+  claim are_justified(@clocks, @promises) and are_tight(@clocks, @promises)
   claim every promise in @promises { promise >= 0 }
   // Every input has promised a time after the model's last grant.
   claim every clock in @clocks {
@@ -76,12 +78,13 @@ pub fn Timeline.retire(edit self, id: Id) {
   }
 
   @clocks[id].phase = :retired
-  @announce(id)
+  announce(@clocks, edit @promises, edit @ready, id)
   @unlink_inputs(id)
   @unlink_listeners(id)
 }
 
 fn Timeline.unlink_inputs(edit self, id: Id) {
+  proved require id < @clocks.size and @clocks[id].phase is :retired
   claim have_same_times(@clocks, old @clocks) and identical(@promises, old @promises)
   claim every to, clock in old @clocks {
     every from: Id {
@@ -104,6 +107,7 @@ fn Timeline.unlink_inputs(edit self, id: Id) {
 }
 
 fn Timeline.unlink_listeners(edit self, id: Id) {
+  proved require id < @clocks.size and @clocks[id].phase is :retired
   claim have_same_times(@clocks, old @clocks) and identical(@promises, old @promises)
   claim every to, clock in old @clocks {
     every from: Id {
@@ -126,6 +130,9 @@ fn Timeline.unlink_listeners(edit self, id: Id) {
 }
 
 fn Timeline.unlink(edit self, sender: Id, receiver: Id) {
+  proved require sender < @clocks.size and receiver < @clocks.size
+  proved require @clocks[sender].phase is :retired or @clocks[receiver].phase is :retired
+
   @clocks[receiver].inputs.swap_remove(sender)
   @clocks[sender].listeners.swap_remove(receiver)
 }
@@ -136,8 +143,7 @@ pub fn Timeline.request(edit self, id: Id, phase: Phase, time: Time) {
 
   @clocks[id].phase = phase
   @clocks[id].time = time
-  @announce(id)
-  @queue_if_ready(id)
+  announce(@clocks, edit @promises, edit @ready, id)
 }
 
 // Notes that a message has been sent, which may be its receiver's next event.
@@ -152,7 +158,7 @@ pub fn Timeline.note_message(edit self, sender: Id, receiver: Id, time: Time) {
 pub fn Timeline.grant_next(edit self) -> Id? {
   while @ready.pop_first() is some((time, id)) {
     // The model may have retired or gained an input since it was queued.
-    if @clocks[id].time == time and @is_ready(id) {
+    if @clocks[id].time == time and @clocks[id].is_ready(@promises) {
       @clocks[id].phase = :running
       @clocks[id].granted = time
       return id
@@ -160,12 +166,6 @@ pub fn Timeline.grant_next(edit self) -> Id? {
   }
 
   none
-}
-
-// Whether a model is waiting for a time that all of its inputs have promised to stay clear of.
-pub fn Timeline.is_ready(self, id: Id) -> Bool {
-  clock = @clocks[id]
-  clock.is_waiting() and clock.inputs.all(input => @promises[input] > clock.time)
 }
 
 // The least that a new input of a model has to promise. An earlier message could land in the
@@ -183,18 +183,24 @@ pub fn Timeline.slowest_input(self, id: Id) -> Id? {
 }
 
 // Raises a model's promise as far as its clock now allows, and queues the grants that this frees.
-fn Timeline.announce(edit self, id: Id) {
+fn announce(clocks: [ModelClock], edit promises: List<Int>, edit ready: ReadyQueue, moved: Id) {
+  proved require are_justified(clocks, promises)
+  proved require every id in 0..clocks.size { id == moved or is_tight(clocks, promises, id) }
+  claim are_justified(clocks, promises) and are_tight(clocks, promises)
+  claim every id in 0..clocks.size { promises[id] >= (old promises)[id] }
+
   // A model may have thousands of inputs whose promises all rise, and is checked only once.
   var candidates = Set<Id>()
-  for sender in exchange_promises(@clocks, edit @promises, id) {
-    for listener in @clocks[sender].listeners {
-      if @promises[sender] > @clocks[listener].time { candidates.add(listener) }
+  for sender in exchange_promises(clocks, edit promises, moved) {
+    for listener in clocks[sender].listeners {
+      if promises[sender] > clocks[listener].time { candidates.add(listener) }
     }
   }
 
-  for candidate in candidates { @queue_if_ready(candidate) }
+  for candidate in candidates { queue_if_ready(clocks, promises, edit ready, candidate) }
+  queue_if_ready(clocks, promises, edit ready, moved)
 }
 
-fn Timeline.queue_if_ready(edit self, id: Id) {
-  if @is_ready(id) { _ = @ready.add((@clocks[id].time, id)) }
+fn queue_if_ready(clocks: [ModelClock], promises: [Int], edit ready: ReadyQueue, id: Id) {
+  if clocks[id].is_ready(promises) { _ = ready.add((clocks[id].time, id)) }
 }

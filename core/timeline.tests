@@ -19,7 +19,7 @@ test "a step is granted only once the input has promised a later time" {
   expect timeline.slowest_input(tank) == pump
 
   timeline.request(pump, :awaiting_step, 1)
-  expect timeline.is_ready(tank)
+  expect timeline.clocks[tank].is_ready(timeline.promises)
 }
 
 test "asking for a step promises its end, and the earliest grant goes first" {
