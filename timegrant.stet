@@ -213,6 +213,13 @@ pub fn Coordinator.next_grant(edit self) -> Grant<T>? {
     @keeps_times(old self)
   }
 
+  // If any grant is safe then one is made. It's the earliest, and ties go to the first admitted.
+  claim every id, clock in old @timeline.clocks {
+    if clock.can_advance(old @timeline.promises) {
+      result is some(grant) and (grant.time, @ids[grant.model]) <= (clock.time, id)
+    }
+  }
+
   // Every input has promised a later time.
   claim if result is some(grant) {
     every input in @clock_of(grant.model).inputs { @timeline.promises[input] > grant.time }
@@ -304,11 +311,26 @@ pub fn Coordinator.request_next_event(edit self, model: Str, until: Int) fails R
 
 // Says what a model is doing. A wait names the input that has promised least.
 pub fn Coordinator.status(self, model: Str) -> Status fails Refusal {
+  claim succeeds == @ids.has(model)
+  claim if succeeds {
+    clock = @clock_of(model)
+    match result {
+      :running(time) => clock.phase is :running and clock.granted == time
+      :ready(time) => clock.can_advance(@timeline.promises) and clock.time == time
+      :waiting(wait) => clock.phase is :awaiting_step | :awaiting_event and clock.time == wait.time
+      :retired => clock.phase is :retired
+    }
+  }
+
   // The neighbor that's blamed is an input whose promise really stands in the way.
   claim if succeeds and result is :waiting(wait) {
     @clock_of(model).inputs.has(@ids[wait.neighbor])
       and wait.promise == @promise(wait.neighbor)
       and wait.promise <= wait.time
+      and @is_live(wait.neighbor)
+      and every input in @clock_of(model).inputs {
+        (wait.promise, @ids[wait.neighbor]) <= (@timeline.promises[input], input)
+      }
   }
 
   id = @id_of(model)

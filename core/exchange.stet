@@ -35,6 +35,8 @@ pub fn exchange_promises(clocks: [ModelClock], edit promises: List<Int>, moved: 
   proved require every id in 0..clocks.size { id == moved or is_tight(clocks, promises, id) }
   claim are_justified(clocks, promises) and are_tight(clocks, promises)
   claim every id in 0..clocks.size { promises[id] >= (old promises)[id] }
+  claim every id in 0..clocks.size { promises[id] == (old promises)[id] or result.has(id) }
+  claim every id in result { id < clocks.size }
 
   spec before = promises
   raised = raise_dependents(clocks, edit promises, moved)
@@ -49,6 +51,7 @@ fn raise_dependents(clocks: [ModelClock], edit promises: List<Int>, moved: Id) -
   proved require every id in 0..clocks.size { id == moved or is_tight(clocks, promises, id) }
   claim are_in_bounds(clocks, old promises, promises) and are_tight(clocks, promises)
   claim every id in 0..clocks.size { promises[id] == (old promises)[id] or result.has(id) }
+  claim every id in result { id < clocks.size }
 
   var raised = List<Id>(), pending: List<Id> = [moved]
   while pending.pop() is some(id) {
@@ -96,6 +99,7 @@ fn lower_to_inputs(
   proved require every id in 0..clocks.size { promises[id] == before[id] or raised.has(id) }
   proved require are_tight(clocks, promises)
   claim are_in_bounds(clocks, before, promises) and are_tight(clocks, promises)
+  claim every id in 0..clocks.size { promises[id] == before[id] or raised.has(id) }
   claim every id in 0..clocks.size { raised.has(id) or is_heeded(clocks, promises, id) }
 
   for at, id in raised {
@@ -138,6 +142,7 @@ fn lower_listeners(
   proved require every id in 0..clocks.size { raised.has(id) or is_heeded(clocks, promises, id) }
   proved require are_tight(clocks, promises)
   claim are_in_bounds(clocks, before, promises) and are_tight(clocks, promises)
+  claim every id in 0..clocks.size { promises[id] <= (old promises)[id] }
   claim every id in 0..clocks.size { is_heeded(clocks, promises, id) }
 
   var unsent = Heap.of(raised.map(id => (promises[id], id)), is_lower)

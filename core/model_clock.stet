@@ -24,6 +24,9 @@ pub fn ModelClock.is_waiting(self) -> Bool { @phase is :awaiting_step | :awaitin
 
 // Whether it's waiting for a time that all of its inputs have promised to stay clear of.
 pub fn ModelClock.is_ready(self, promises: [Int]) -> Bool {
+  proved require every input in @inputs { input < promises.size }
+  claim result == @can_advance(promises)
+
   @is_waiting() and @inputs.all(input => promises[input] > @time)
 }
 
@@ -48,6 +51,11 @@ pub spec fn links_agree(clocks: [ModelClock]) -> Bool {
         listener < clocks.size and clocks[listener].inputs.has(id)
       }
     }
+}
+
+// Whether it has asked for a time that's safe to grant.
+pub spec fn ModelClock.can_advance(self, promises: [Int]) -> Bool {
+  @phase is :awaiting_step | :awaiting_event and every input in @inputs { promises[input] > @time }
 }
 
 // Whether a time is later than any that the model has been granted.

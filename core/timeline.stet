@@ -1,12 +1,13 @@
 // Keeps every model's clock and promise, and decides who may advance. It knows nothing of names or
 // payloads, and leaves it to the Coordinator to refuse a bad call.
 
-import sorted { SortedSet }
+import sorted { SortedMap }
 import ./exchange { are_justified, are_tight, exchange_promises, is_tight }
 import ./model_clock { Id, ModelClock, Phase, have_same_times }
 import ./ticks { Lookahead, Time }
 
-type ReadyQueue = SortedSet<(Time, Id)>
+// It's used as a set. A SortedSet would do the same, but nothing can be proved about one.
+type ReadyQueue = SortedMap<(Time, Id), ()>
 
 pub type Timeline {
   pub readonly clocks: List<ModelClock>,
@@ -17,6 +18,9 @@ pub type Timeline {
 }
   claim are_justified(@clocks, @promises) and are_tight(@clocks, @promises)
   claim every promise in @promises { promise >= 0 }
+  // Every grant that's safe is in the queue.
+  claim is_queue_for(@clocks, @ready)
+  claim every id in 0..@clocks.size { is_queued_if_ready(@clocks, @promises, @ready, id) }
   // Every input has promised a time after the model's last grant.
   claim every clock in @clocks {
     every input in clock.inputs { clock.is_ahead(@promises[input]) }
@@ -32,13 +36,13 @@ pub type Timeline {
   }
 
 pub fn Timeline.new() -> Timeline {
-  Timeline { clocks: [], promises: [], ready: SortedSet.new() }
+  Timeline { clocks: [], promises: [], ready: SortedMap.new() }
 }
 
 // Adds a model that has no links, and is waiting to be granted its start.
 pub fn Timeline.add(edit self, lookahead: Lookahead, start: Time) {
   clock = ModelClock { lookahead, phase: :awaiting_step, time: start }
-  _ = @ready.add((start, @clocks.size))
+  _ = @ready.put((start, @clocks.size), ())
   @promises.push(clock.own_promise())
   @clocks.push(clock)
 }
@@ -156,8 +160,31 @@ pub fn Timeline.note_message(edit self, sender: Id, receiver: Id, time: Time) {
 
 // Makes the earliest grant that's safe, and returns who got it.
 pub fn Timeline.grant_next(edit self) -> Id? {
-  while @ready.pop_first() is some((time, id)) {
+  claim identical(@promises, old @promises)
+  claim if result is some(id) {
+    id < old @clocks.size
+      and (old @clocks)[id].can_advance(@promises)
+      and identical(@clocks, (old @clocks).with_item_at(id, ModelClock {
+        ..(old @clocks)[id],
+        phase: :running,
+        granted: (old @clocks)[id].time,
+      }))
+  } else {
+    identical(@clocks, old @clocks)
+  }
+
+  claim every other, clock in old @clocks {
+    if clock.can_advance(@promises) {
+      result is some(id) and (@clocks[id].time, id) <= (clock.time, other)
+    }
+  }
+
+  while @ready.pop_first() is some(first) {
+    invariant identical(@clocks, old @clocks) and is_queue_for(@clocks, @ready)
+    invariant every id in 0..@clocks.size { is_queued_if_ready(@clocks, @promises, @ready, id) }
+
     // The model may have retired or gained an input since it was queued.
+    (time, id) = first.key
     if @clocks[id].time == time and @clocks[id].is_ready(@promises) {
       @clocks[id].phase = :running
       @clocks[id].granted = time
@@ -186,21 +213,64 @@ pub fn Timeline.slowest_input(self, id: Id) -> Id? {
 fn announce(clocks: [ModelClock], edit promises: List<Int>, edit ready: ReadyQueue, moved: Id) {
   proved require are_justified(clocks, promises)
   proved require every id in 0..clocks.size { id == moved or is_tight(clocks, promises, id) }
+  proved require moved < clocks.size and is_queue_for(clocks, ready)
+  proved require every id in 0..clocks.size {
+    id == moved or is_queued_if_ready(clocks, promises, ready, id)
+  }
+
+  claim is_queue_for(clocks, ready)
+  claim every id in 0..clocks.size { is_queued_if_ready(clocks, promises, ready, id) }
   claim are_justified(clocks, promises) and are_tight(clocks, promises)
   claim every id in 0..clocks.size { promises[id] >= (old promises)[id] }
 
-  // A model may have thousands of inputs whose promises all rise, and is checked only once.
-  var candidates = Set<Id>()
-  for sender in exchange_promises(clocks, edit promises, moved) {
-    for listener in clocks[sender].listeners {
-      if promises[sender] > clocks[listener].time { candidates.add(listener) }
+  raised = exchange_promises(clocks, edit promises, moved)
+  candidates = listeners_passed(clocks, promises, raised)
+  for candidate in candidates {
+    invariant is_queue_for(clocks, ready)
+    invariant every id in 0..clocks.size {
+      id == moved or _rest.has(id) or is_queued_if_ready(clocks, promises, ready, id)
     }
+
+    queue_if_ready(clocks, promises, edit ready, candidate)
   }
 
-  for candidate in candidates { queue_if_ready(clocks, promises, edit ready, candidate) }
   queue_if_ready(clocks, promises, edit ready, moved)
 }
 
+// The listeners whose own times these senders' promises are past. A model may have thousands of
+// inputs whose promises all rise, and is returned only once.
+fn listeners_passed(clocks: [ModelClock], promises: [Int], senders: [Id]) -> Set<Id> {
+  proved require are_justified(clocks, promises) and every id in senders { id < clocks.size }
+  claim every id in result { id < clocks.size }
+  claim every sender in senders {
+    every id in clocks[sender].listeners { promises[sender] <= clocks[id].time or result.has(id) }
+  }
+
+  var passed = Set<Id>()
+  for sender in senders {
+    for listener in clocks[sender].listeners {
+      if promises[sender] > clocks[listener].time { passed.add(listener) }
+    }
+  }
+
+  passed
+}
+
 fn queue_if_ready(clocks: [ModelClock], promises: [Int], edit ready: ReadyQueue, id: Id) {
-  if clocks[id].is_ready(promises) { _ = ready.add((clocks[id].time, id)) }
+  proved require are_justified(clocks, promises) and id < clocks.size
+
+  if clocks[id].is_ready(promises) { _ = ready.put((clocks[id].time, id), ()) }
+}
+
+spec fn is_queue_for(clocks: [ModelClock], ready: ReadyQueue) -> Bool {
+  ready.is_valid() and every entry in ready.entries() { entry.key.1 < clocks.size }
+}
+
+spec fn is_queued_if_ready(
+  clocks: [ModelClock],
+  promises: [Int],
+  ready: ReadyQueue,
+  id: Id,
+) -> Bool {
+  if clocks[id].can_advance(promises) { ready.has((clocks[id].time, id)) }
 }
