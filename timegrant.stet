@@ -6,8 +6,8 @@
 
 pub module
 
-import graph
 import ./core/inbox { Inbox, are_in_time_order }
+import ./core/loops { Wiring, find_loop, find_loop_through }
 import ./core/model_clock { Id, ModelClock }
 import ./core/refusal
 import ./core/ticks
@@ -121,7 +121,7 @@ pub fn Coordinator.admit(edit self, models: [Model]) fails Refusal {
   claim @keeps_inputs(old self) and @keeps_times(old self)
 
   @check_names(models)
-  check_loops(models)
+  check_loops(models, first: @names.size)
 
   @add_models(models)
   @link_inputs(models)
@@ -145,7 +145,10 @@ pub fn Coordinator.connect(edit self, sender: Str, receiver: Str) fails Refusal 
 
   from = @live_id(sender)
   to = @live_id(receiver)
-  @check_loops_with_link(from, to)
+  if find_loop_through(@timeline.clocks, from, to) is some(ids) {
+    fail :zero_lookahead_loop(ids.map(id => @names[id]))
+  }
+
   promise = @timeline.promises[from]
   needed = @timeline.earliest_input(to)
   if promise < needed {
@@ -401,22 +404,6 @@ fn Coordinator.check_names(self, newcomers: [Model]) fails Refusal {
   }
 }
 
-fn Coordinator.check_loops_with_link(self, sender: Id, receiver: Id) fails Refusal {
-  clocks = @timeline.clocks
-  if clocks[sender].lookahead > 0 or clocks[receiver].lookahead > 0 { return }
-
-  // A new loop can only pass through models that the receiver reaches with no delay.
-  reached = graph.reachable([receiver], id => {
-    clocks[id].listeners.keys().filter(listener => clocks[listener].lookahead == 0)
-  })
-
-  check_loops(reached.map(id => {
-    var inputs = clocks[id].inputs.map(input => @names[input])
-    if id == receiver { inputs.push(@names[sender]) }
-    Model { name: @names[id], lookahead: 0, inputs }
-  }))
-}
-
 fn Coordinator.add_models(edit self, models: [Model]) {
   proved require @are_names_free(models)
   claim @names == old @names + models.map(model => model.name)
@@ -502,19 +489,26 @@ fn Coordinator.requester_id(self, model: Str, time: Int) -> Id fails Refusal {
 
 // In a loop with no lookahead, each model would wait forever for the one before it. No lookahead is
 // negative, so such a loop is made up of models whose own lookahead is zero.
-fn check_loops(models: [Model]) fails Refusal {
-  instant = models.filter(model => model.lookahead == 0)
-  names = Set.of(instant.map(model => model.name))
-  var links = List<(Text, Text)>()
-  for model in instant {
-    for input in model.inputs {
-      if names.has(input) { links.push((input, model.name)) }
+fn check_loops(models: [Model], first: Id) fails Refusal {
+  if find_loop(instant_wiring(models, first)) is some(ids) {
+    fail :zero_lookahead_loop(ids.map(id => models[id - first].name))
+  }
+}
+
+// The links between the newcomers that have no lookahead, by the ids that they'll get.
+fn instant_wiring(models: [Model], first: Id) -> Wiring {
+  var ids = Map<Text, Id>(), wiring = Wiring()
+  for at, model in models {
+    if model.lookahead == 0 { ids[model.name] = first + at }
+  }
+
+  for at, model in models {
+    if model.lookahead == 0 {
+      wiring[first + at] = model.inputs.filter_map(name => ids.get(name))
     }
   }
 
-  if graph.dependency_order(names.keys(), links) is :cycle(members) {
-    fail :zero_lookahead_loop(members)
-  }
+  wiring
 }
 
 // The claims above are written in these terms.
