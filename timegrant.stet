@@ -7,7 +7,9 @@
 pub module
 
 import ./core/inbox { Inbox, are_in_time_order }
-import ./core/loops { Wiring, find_loop, find_loop_through }
+import ./core/loops {
+  Wiring, feeds, find_loop, find_loop_through, have_no_instant_knot, is_instant_knot, is_knot,
+}
 import ./core/model_clock { Id, ModelClock }
 import ./core/refusal
 import ./core/ticks
@@ -55,6 +57,8 @@ pub type Coordinator<T: Owned> {
   claim @names.size == @inboxes.size and @names.size == @timeline.clocks.size
   claim every name, id in @ids { id < @names.size and @names[id] == name }
   claim every id, name in @names { @ids.get(name) == id }
+  // No loop has zero total lookahead. The lemma `every_loop_has_lookahead` spells that out.
+  claim have_no_instant_knot(@timeline.clocks)
   // No message that's on its way is in its receiver's past.
   claim every id, clock in @timeline.clocks {
     every message in @inboxes[id].messages() { clock.is_ahead(message.time) }
@@ -441,6 +445,11 @@ fn Coordinator.link_inputs(edit self, models: [Model]) {
     @is_newcomer(model) and @clock_of(model.name).inputs.size == 0
   }
 
+  proved require every group: List<Id> { not is_declared_knot(models, first, group) }
+  proved require every to in 0..first {
+    every from in @timeline.clocks[to].inputs { from < first }
+  }
+
   claim every model in models { @is_newcomer(model) and @has_declared_inputs(model) }
   claim @keeps_times(old self)
   claim every to in 0..first {
@@ -456,6 +465,28 @@ fn Coordinator.link_inputs(edit self, models: [Model]) {
     }
 
     @timeline.link_all(model.inputs.map(input => @ids[input]), @ids[model.name])
+  }
+
+  prove every group: List<Id> {
+    if is_instant_knot(@timeline.clocks, group) { is_declared_knot(models, first, group) }
+  } by {
+    // No newcomer feeds an older model, so any of those would have been a knot already.
+    older = group.filter(id => id < first)
+    prove every id in older { group.has(id) and id < first }
+    prove every id in group { id >= first or older.has(id) }
+    prove every id in older {
+      any input in older { (old @timeline.clocks)[id].inputs.has(input) }
+    } by {
+      if group.first_where(input => @has_link(input, id)) is some(input) {
+        prove (old @timeline.clocks)[id].inputs.has(input)
+        prove input < first
+        prove older.has(input)
+      }
+    }
+
+    prove not is_instant_knot(old @timeline.clocks, older)
+    prove older.size == 0
+    prove every id in group { id >= first }
   }
 }
 
@@ -490,6 +521,13 @@ fn Coordinator.requester_id(self, model: Str, time: Int) -> Id fails Refusal {
 // In a loop with no lookahead, each model would wait forever for the one before it. No lookahead is
 // negative, so such a loop is made up of models whose own lookahead is zero.
 fn check_loops(models: [Model], first: Id) fails Refusal {
+  proved require have_distinct_names(models)
+  claim if succeeds {
+    every group: List<Id> { not is_declared_knot(models, first, group) }
+  } else {
+    fails :zero_lookahead_loop(names) and is_declared_loop(models, names)
+  }
+
   if find_loop(instant_wiring(models, first)) is some(ids) {
     fail :zero_lookahead_loop(ids.map(id => models[id - first].name))
   }
@@ -497,12 +535,35 @@ fn check_loops(models: [Model], first: Id) fails Refusal {
 
 // The links between the newcomers that have no lookahead, by the ids that they'll get.
 fn instant_wiring(models: [Model], first: Id) -> Wiring {
+  proved require have_distinct_names(models)
+  claim every id: Id { result.has(id) == is_instant_newcomer(models, first, id) }
+  claim every to, inputs in result {
+    every from, _ in result { inputs.has(from) == declares_input(models, first, from, to) }
+  }
+
   var ids = Map<Text, Id>(), wiring = Wiring()
   for at, model in models {
+    invariant every name, id in ids { first <= id < first + at and models[id - first].name == name }
+    invariant every i in 0..at {
+      models[i].lookahead > 0 or ids.get(models[i].name) == first + i
+    }
+
     if model.lookahead == 0 { ids[model.name] = first + at }
   }
 
   for at, model in models {
+    invariant every id: Id {
+      wiring.has(id) == (id < first + at and is_instant_newcomer(models, first, id))
+    }
+
+    invariant every to, inputs in wiring {
+      every from: Id {
+        if is_instant_newcomer(models, first, from) {
+          inputs.has(from) == declares_input(models, first, from, to)
+        }
+      }
+    }
+
     if model.lookahead == 0 {
       wiring[first + at] = model.inputs.filter_map(name => ids.get(name))
     }
@@ -554,8 +615,44 @@ spec fn Coordinator.keeps_other_mail(self, before: Coordinator<T>, model: Str) -
 }
 
 spec fn Coordinator.are_names_free(self, models: [Model]) -> Bool {
+  have_distinct_names(models) and every model in models { not @ids.has(model.name) }
+}
+
+spec fn have_distinct_names(models: [Model]) -> Bool {
   every i, model in models {
-    not @ids.has(model.name) and every j in 0..i { models[j].name != model.name }
+    every j in 0..i { models[j].name != model.name }
+  }
+}
+
+// Each of the named models has no lookahead, and has declared the one before it as an input.
+spec fn is_declared_loop(models: [Model], names: [Text]) -> Bool {
+  names.size > 0 and every i, name in names {
+    any model in models {
+      model.name == name and model.lookahead == 0 and model.inputs.has(name_before(names, i))
+    }
+  }
+}
+
+// In a loop, the last comes before the first.
+spec fn name_before(names: [Text], at: Int) -> Text {
+  names[if at == 0 { names.size - 1 } else { at - 1 }]
+}
+
+// These three number the newcomers from `first`.
+spec fn is_instant_newcomer(models: [Model], first: Int, id: Int) -> Bool {
+  first <= id < first + models.size and models[id - first].lookahead == 0
+}
+
+spec fn declares_input(models: [Model], first: Int, from: Int, to: Int) -> Bool {
+  first <= from < first + models.size
+    and first <= to < first + models.size
+    and models[to - first].inputs.has(models[from - first].name)
+}
+
+spec fn is_declared_knot(models: [Model], first: Int, group: [Id]) -> Bool {
+  group.size > 0 and every id in group {
+    is_instant_newcomer(models, first, id)
+      and any input in group { declares_input(models, first, input, id) }
   }
 }
 
@@ -587,4 +684,16 @@ spec fn Coordinator.may_request(self, model: Str, time: Int) -> Bool {
     and @clock_of(model).phase is :running
     and @clock_of(model).granted is some(granted)
     and granted <= time <= max_time
+}
+
+// However a Coordinator was set up or changed, each loop in it has some lookahead.
+pub proof fn every_loop_has_lookahead(coordinator: Coordinator<Int>, names: List<Text>) {
+  require names.size > 0, every name in names { coordinator.ids.has(name) }
+  require every i, name in names {
+    coordinator.has_link(coordinator.ids[name_before(names, i)], coordinator.ids[name])
+  }
+
+  claim any name in names { coordinator.clock_of(name).lookahead > 0 }
+
+  prove not is_instant_knot(coordinator.timeline.clocks, names.map(name => coordinator.ids[name]))
 }

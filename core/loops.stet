@@ -1,6 +1,6 @@
 // Finds a loop among some models. The package `graph` has such a search, but it isn't proved.
 
-import ./model_clock { Id, ModelClock }
+import ./model_clock { Id, ModelClock, links_agree }
 
 // The models to search, each with its inputs. An input that isn't one of the models is ignored.
 pub type Wiring = Map<Id, List<Id>>
@@ -22,6 +22,38 @@ pub spec fn is_knot(wiring: Wiring, group: [Id]) -> Bool {
   group.size > 0 and every id in group {
     any input in group { feeds(wiring, input, id) }
   }
+}
+
+// None of the group has any lookahead, and each has an input in the group.
+pub spec fn is_instant_knot(clocks: [ModelClock], group: [Id]) -> Bool {
+  group.size > 0 and every id in group {
+    id < clocks.size
+      and clocks[id].lookahead == 0
+      and any input in group { clocks[id].inputs.has(input) }
+  }
+}
+
+pub spec fn have_no_instant_knot(clocks: [ModelClock]) -> Bool {
+  every group: List<Id> { not is_instant_knot(clocks, group) }
+}
+
+// The same, once the sender is an input of the receiver.
+pub spec fn is_knot_with_link(clocks: [ModelClock], sender: Id, receiver: Id, group: [Id]) -> Bool {
+  group.size > 0 and every id in group {
+    any input in group { feeds_with_link(clocks, sender, receiver, input, id) }
+  }
+}
+
+pub spec fn feeds_with_link(
+  clocks: [ModelClock],
+  sender: Id,
+  receiver: Id,
+  from: Id,
+  to: Id,
+) -> Bool {
+  to < clocks.size
+    and clocks[to].lookahead == 0
+    and (clocks[to].inputs.has(from) or (from == sender and to == receiver))
 }
 
 pub fn find_loop(wiring: Wiring) -> List<Id>? {
@@ -47,27 +79,106 @@ pub fn find_loop(wiring: Wiring) -> List<Id>? {
 
 // Finds a loop with no lookahead that a new link would close.
 pub fn find_loop_through(clocks: [ModelClock], sender: Id, receiver: Id) -> List<Id>? {
-  if clocks[sender].lookahead > 0 or clocks[receiver].lookahead > 0 { return none }
+  proved require sender < clocks.size and receiver < clocks.size
+  proved require links_agree(clocks) and have_no_instant_knot(clocks)
+  claim if result is some(ids) {
+    ids.size > 0
+      and (every id in ids { id < clocks.size })
+      and (every i in 1..ids.size {
+        feeds_with_link(clocks, sender, receiver, ids[i - 1], ids[i])
+      })
+      and feeds_with_link(clocks, sender, receiver, ids[ids.size - 1], ids[0])
+  } else {
+    every group: List<Id> { not is_knot_with_link(clocks, sender, receiver, group) }
+  }
+
+  if clocks[sender].lookahead > 0 or clocks[receiver].lookahead > 0 {
+    prove every group: List<Id> {
+      if is_knot_with_link(clocks, sender, receiver, group) { is_instant_knot(clocks, group) }
+    }
+
+    return none
+  }
 
   // A new loop can only pass through models that the receiver reaches with no delay.
   var wiring = wiring_downstream(clocks, receiver)
   wiring[receiver].push(sender)
+  prove every to, _ in wiring {
+    every from, _ in wiring {
+      feeds(wiring, from, to) == feeds_with_link(clocks, sender, receiver, from, to)
+    }
+  }
+
+  prove every group: List<Id> {
+    if is_knot_with_link(clocks, sender, receiver, group) { is_knot(wiring, group) }
+  } by {
+    // Any others would have been a knot already.
+    others = group.filter(id => not wiring.has(id))
+    prove every id in others { group.has(id) and not wiring.has(id) }
+    prove every id in group { wiring.has(id) or others.has(id) }
+    prove every id in others {
+      any input in others { clocks[id].inputs.has(input) }
+    } by {
+      if group.first_where(input => feeds_with_link(clocks, sender, receiver, input, id))
+          is some(input) {
+        prove clocks[id].inputs.has(input) and clocks[input].listeners.has(id)
+        prove others.has(input)
+      }
+    }
+
+    prove not is_instant_knot(clocks, others)
+    prove others.size == 0
+    prove every id in group { wiring.has(id) }
+  }
+
   find_loop(wiring)
 }
 
 // A model, and all those that it reaches through listeners with no lookahead.
 fn wiring_downstream(clocks: [ModelClock], start: Id) -> Wiring {
+  proved require links_agree(clocks) and start < clocks.size and clocks[start].lookahead == 0
+  claim result.has(start) and is_instant_part(clocks, result)
+  claim every id, _ in result {
+    every listener in clocks[id].listeners {
+      clocks[listener].lookahead > 0 or result.has(listener)
+    }
+  }
+
   var wiring = Wiring(), pending: List<Id> = [start]
   while pending.pop() is some(id) {
+    invariant is_instant_part(clocks, wiring) and (wiring.has(start) or pending.has(start))
+    invariant every next in pending { next < clocks.size and clocks[next].lookahead == 0 }
+    invariant every done, _ in wiring {
+      every next in clocks[done].listeners {
+        clocks[next].lookahead > 0 or wiring.has(next) or pending.has(next)
+      }
+    }
+
     if wiring.has(id) { continue }
     wiring[id] = clocks[id].inputs.keys()
+    spec before = pending
     listeners = clocks[id].listeners
     for listener in listeners {
+      invariant every next in pending { next < clocks.size and clocks[next].lookahead == 0 }
+      invariant every next in before { pending.has(next) }
+      invariant every next in listeners {
+        clocks[next].lookahead > 0 or _rest.has(next) or pending.has(next)
+      }
+
       if clocks[listener].lookahead == 0 { pending.push(listener) }
     }
   }
 
   wiring
+}
+
+// The wiring has some of the models with no lookahead, and just their inputs.
+spec fn is_instant_part(clocks: [ModelClock], wiring: Wiring) -> Bool {
+  every id, inputs in wiring {
+    id < clocks.size
+      and clocks[id].lookahead == 0
+      and every input: Id { inputs.has(input) == clocks[id].inputs.has(input) }
+  }
 }
 
 // Follows inputs depth first, until it meets its own path. On the way it strikes out each model
