@@ -102,6 +102,12 @@ pub type Coordinator<T: Owned> {
 // Sets up the models, which may name each other as inputs in any order. Each begins by waiting to
 // be granted its start.
 pub fn Coordinator.new(models: [Model]) -> Coordinator<T> fails Refusal {
+  // A setup whose names are in order is refused only for a loop that it really has.
+  claim if have_distinct_names(models) and are_self_contained(models) {
+    succeeds or fails :zero_lookahead_loop(_)
+  }
+
+  claim if fails :zero_lookahead_loop(names) { is_declared_loop(models, names) }
   claim if succeeds {
     result.names == models.map(model => model.name) and every model in models {
       result.is_newcomer(model) and result.has_declared_inputs(model)
@@ -116,6 +122,10 @@ pub fn Coordinator.new(models: [Model]) -> Coordinator<T> fails Refusal {
 // Adds models at any point in a run. Their inputs may be each other, or models that are already
 // here. To let one send to a model that's already here, call `connect`.
 pub fn Coordinator.admit(edit self, models: [Model]) fails Refusal {
+  // Models whose names are in order are refused only for a loop that they really have.
+  claim (succeeds or fails :zero_lookahead_loop(_))
+    == ((old self).are_names_free(models) and (old self).are_inputs_known(models))
+  claim if fails :zero_lookahead_loop(names) { is_declared_loop(models, names) }
   claim if fails { identical(self, old self) }
   claim if succeeds {
     @names == old @names + models.map(model => model.name)
@@ -134,6 +144,10 @@ pub fn Coordinator.admit(edit self, models: [Model]) fails Refusal {
 // Makes the sender an input of the receiver. The sender has to have promised the receiver's
 // `earliest_input`, so either start it there, or let it catch up first.
 pub fn Coordinator.connect(edit self, sender: Str, receiver: Str) fails Refusal {
+  // A sender that has promised enough is refused only for a loop that the link would really close.
+  claim if succeeds { (old self).may_connect(sender, receiver) }
+  claim if (old self).may_connect(sender, receiver) { succeeds or fails :zero_lookahead_loop(_) }
+  claim if fails :zero_lookahead_loop(names) { @is_loop_with_link(sender, receiver, names) }
   claim if fails { identical(self, old self) }
   claim @keeps_times(old self)
 
@@ -378,6 +392,11 @@ pub fn Coordinator.promise(self, model: Str) -> Int fails Refusal {
 
 // The least that a sender has to have promised to be connected to this model now.
 pub fn Coordinator.earliest_input(self, model: Str) -> Int fails Refusal {
+  claim succeeds == @is_live(model)
+  claim if succeeds {
+    every promise: Int { (promise >= result) == @is_enough_for(model, promise) }
+  }
+
   @timeline.earliest_input(@live_id(model))
 }
 
@@ -394,10 +413,14 @@ pub fn Coordinator.listeners(self, model: Str) -> List<Text> fails Refusal {
 
 // A retired model's name stays taken, since a newcomer would take its last promise back.
 fn Coordinator.check_names(self, newcomers: [Model]) fails Refusal {
-  claim if succeeds { @are_names_free(newcomers) }
+  claim succeeds == (@are_names_free(newcomers) and @are_inputs_known(newcomers))
+  claim never fails :zero_lookahead_loop(_)
 
   var new_names = Set<Text>()
-  for model in newcomers {
+  for at, model in newcomers {
+    invariant @are_names_free(newcomers[..at])
+    invariant every name: Text { new_names.has(name) == has_name(newcomers[..at], name) }
+
     if @ids.has(model.name) or not new_names.add(model.name) { fail :name_taken(model.name) }
   }
 
@@ -618,6 +641,22 @@ spec fn Coordinator.are_names_free(self, models: [Model]) -> Bool {
   have_distinct_names(models) and every model in models { not @ids.has(model.name) }
 }
 
+spec fn Coordinator.are_inputs_known(self, models: [Model]) -> Bool {
+  every model in models {
+    every input in model.inputs { has_name(models, input) or @is_live(input) }
+  }
+}
+
+spec fn are_self_contained(models: [Model]) -> Bool {
+  every model in models {
+    every input in model.inputs { has_name(models, input) }
+  }
+}
+
+spec fn has_name(models: [Model], name: Str) -> Bool {
+  any model in models { model.name == name }
+}
+
 spec fn have_distinct_names(models: [Model]) -> Bool {
   every i, model in models {
     every j in 0..i { models[j].name != model.name }
@@ -677,6 +716,33 @@ spec fn Coordinator.may_send(self, sender: Str, receiver: Str, time: Int) -> Boo
     and to.inputs.has(@ids[sender])
     and from.granted is some(granted)
     and granted + from.lookahead <= time <= max_time
+}
+
+spec fn Coordinator.may_connect(self, sender: Str, receiver: Str) -> Bool {
+  @is_live(sender)
+    and @is_live(receiver)
+    and @is_enough_for(receiver, @timeline.promises[@ids[sender]])
+}
+
+// A message for the time of this promise would be after the model's last grant, and couldn't wake
+// it soon enough to break its own promise.
+spec fn Coordinator.is_enough_for(self, model: Str, promise: Int) -> Bool {
+  clock = @clock_of(model)
+  promise >= 0
+    and clock.is_ahead(promise)
+    and (clock.phase is not :awaiting_event
+      or promise + clock.lookahead >= @timeline.promises[@ids[model]])
+}
+
+// Each of the named models has no lookahead, and has the one before it as an input, or would have
+// once the sender fed the receiver.
+spec fn Coordinator.is_loop_with_link(self, sender: Str, receiver: Str, names: [Text]) -> Bool {
+  names.size > 0
+    and (every name in names { @ids.has(name) and @clock_of(name).lookahead == 0 })
+    and every i, name in names {
+      input = name_before(names, i)
+      @has_link(@ids[input], @ids[name]) or (input == sender and name == receiver)
+    }
 }
 
 spec fn Coordinator.may_request(self, model: Str, time: Int) -> Bool {
