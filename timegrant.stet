@@ -11,6 +11,7 @@ import ./core/loops {
   Wiring, feeds, find_loop, find_loop_through, have_no_instant_knot, is_instant_knot, is_knot,
 }
 import ./core/model_clock { Id, ModelClock }
+import ./core/progress
 import ./core/refusal
 import ./core/ticks
 import ./core/timeline { Timeline }
@@ -241,6 +242,12 @@ pub fn Coordinator.next_grant(edit self) -> Grant<T>? {
     }
   }
 
+  // The models are never all stuck.
+  claim if result is none {
+    (any clock in @timeline.clocks { clock.phase is :running })
+      or every clock in @timeline.clocks { clock.phase is :retired }
+  }
+
   // Every input has promised a later time.
   claim if result is some(grant) {
     every input in @clock_of(grant.model).inputs { @timeline.promises[input] > grant.time }
@@ -257,6 +264,7 @@ pub fn Coordinator.next_grant(edit self) -> Grant<T>? {
     identical(@inboxes, old @inboxes)
   }
 
+  proof progress.somebody_can_act(@timeline.clocks, @timeline.promises)
   id = try @timeline.grant_next()
   time = @timeline.clocks[id].time
   Grant { model: @names[id], time, messages: @inboxes[id].take_through(time) }
@@ -762,4 +770,22 @@ pub proof fn every_loop_has_lookahead(coordinator: Coordinator<Int>, names: List
   claim any name in names { coordinator.clock_of(name).lookahead > 0 }
 
   prove not is_instant_knot(coordinator.timeline.clocks, names.map(name => coordinator.ids[name]))
+}
+
+// No models wait for each other in a circle, so following the blame leads to one that can act.
+pub proof fn waits_form_no_loop(coordinator: Coordinator<Int>, names: List<Text>) {
+  require names.size > 0, every name in names { coordinator.ids.has(name) }
+  claim not every i, name in names {
+    coordinator.status(name) is :waiting(wait) and wait.neighbor == name_before(names, i)
+  }
+
+  (clocks, promises) = (coordinator.timeline.clocks, coordinator.timeline.promises)
+  group = names.map(name => coordinator.ids[name])
+  prove every i, name in names {
+    if coordinator.status(name) is :waiting(wait) {
+      progress.is_behind(clocks, promises, coordinator.ids[wait.neighbor], group[i])
+    }
+  }
+
+  progress.is_no_deadlock(clocks, promises, group)
 }
