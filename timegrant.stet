@@ -6,6 +6,8 @@
 
 pub module
 
+must terminate
+
 import ./core/inbox { Inbox, are_in_time_order }
 import ./core/loops {
   Wiring, feeds, find_loop, find_loop_through, have_no_instant_knot, is_instant_knot, is_knot,

@@ -12,7 +12,7 @@ import ./model_clock { Id, ModelClock, links_agree }
 pub spec fn are_justified(clocks: [ModelClock], promises: [Int]) -> Bool {
   promises.size == clocks.size
     and links_agree(clocks)
-    and (every id in 0..clocks.size { promises[id] <= clocks[id].own_promise() })
+    and (every id in 0..clocks.size { 0 <= promises[id] <= clocks[id].own_promise() })
     and every id in 0..clocks.size {
       every input in clocks[id].inputs { promises[id] <= clocks[id].promise_given(promises[input]) }
     }
@@ -67,6 +67,8 @@ fn raise_dependents(clocks: [ModelClock], edit promises: List<Int>, moved: Id) -
     invariant every other in 0..clocks.size {
       is_tight(clocks, promises, other) or pending.has(other)
     }
+
+    decreases (count_held_down(clocks, promises), pending.size)
 
     previous = promises[id]
     if previous >= clocks[id].own_promise() { continue }
@@ -152,9 +154,14 @@ fn lower_listeners(
       is_heeded(clocks, promises, id) or unsent.items().has((promises[id], id))
     }
 
+    decreases (promises.sum(), unsent.size)
+
     if promise != promises[sender] { continue }  // It has been lowered since, and queued again.
+    spec total = promises.sum()
+    spec queued = unsent.size
     listeners = clocks[sender].listeners
     for listener in listeners {
+      invariant promises.sum() < total or (promises.sum() == total and unsent.size == queued)
       invariant are_in_bounds(clocks, before, promises) and promises[sender] == promise
       invariant are_tight(clocks, promises)
       invariant every id in 0..clocks.size {
@@ -188,4 +195,8 @@ spec fn is_heeded(clocks: [ModelClock], promises: [Int], sender: Int) -> Bool {
   every listener in clocks[sender].listeners {
     promises[listener] <= clocks[listener].promise_given(promises[sender])
   }
+}
+
+spec fn count_held_down(clocks: [ModelClock], promises: [Int]) -> Int {
+  range_list(0, clocks.size).count(id => promises[id] < clocks[id].own_promise())
 }

@@ -154,8 +154,12 @@ fn wiring_downstream(clocks: [ModelClock], start: Id) -> Wiring {
       }
     }
 
+    invariant wiring.size <= clocks.size
+    decreases (clocks.size - wiring.size, pending.size)
+
     if wiring.has(id) { continue }
     wiring[id] = clocks[id].inputs.keys()
+    proof pigeonhole_in_range(wiring.keys(), key => key, 0, clocks.size)
     spec before = pending
     listeners = clocks[id].listeners
     for listener in listeners {

@@ -17,7 +17,6 @@ pub type Timeline {
   ready: ReadyQueue,
 }
   claim are_justified(@clocks, @promises) and are_tight(@clocks, @promises)
-  claim every promise in @promises { promise >= 0 }
   // Every grant that's safe is in the queue.
   claim is_queue_for(@clocks, @ready)
   claim every id in 0..@clocks.size { is_queued_if_ready(@clocks, @promises, @ready, id) }
@@ -182,6 +181,7 @@ pub fn Timeline.grant_next(edit self) -> Id? {
   while @ready.pop_first() is some(first) {
     invariant identical(@clocks, old @clocks) and is_queue_for(@clocks, @ready)
     invariant every id in 0..@clocks.size { is_queued_if_ready(@clocks, @promises, @ready, id) }
+    decreases @ready.entries().size
 
     // The model may have retired or gained an input since it was queued.
     (time, id) = first.key
