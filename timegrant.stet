@@ -7,6 +7,7 @@
 pub module
 
 must terminate
+must only panic explicitly
 
 import ./core/inbox { Inbox, are_in_time_order }
 import ./core/loops {
@@ -371,7 +372,7 @@ pub fn Coordinator.status(self, model: Str) -> Status fails Refusal {
     :retired => :retired
     :awaiting_step | :awaiting_event => {
       if @timeline.clocks[id].is_ready(@timeline.promises) { return :ready(time) }
-      slowest = @timeline.slowest_input(id) else panic("a model with no inputs is always ready")
+      slowest = @timeline.slowest_input(id) else never  // With no inputs, it would be ready.
       :waiting(Wait { time, neighbor: @names[slowest], promise: @timeline.promises[slowest] })
     }
   }
@@ -478,6 +479,10 @@ fn Coordinator.link_inputs(edit self, models: [Model]) {
     @is_newcomer(model) and @clock_of(model.name).inputs.size == 0
   }
 
+  proved require every model in models {
+    every input in model.inputs { @ids.has(input) }
+  }
+
   proved require every group: List<Id> { not is_declared_knot(models, first, group) }
   proved require every to in 0..first {
     every from in @timeline.clocks[to].inputs { from < first }
@@ -554,7 +559,7 @@ fn Coordinator.requester_id(self, model: Str, time: Int) -> Id fails Refusal {
 // In a loop with no lookahead, each model would wait forever for the one before it. No lookahead is
 // negative, so such a loop is made up of models whose own lookahead is zero.
 fn check_loops(models: [Model], first: Id) fails Refusal {
-  proved require have_distinct_names(models)
+  proved require have_distinct_names(models) and first + models.size <= Size.largest()
   claim if succeeds {
     every group: List<Id> { not is_declared_knot(models, first, group) }
   } else {
@@ -568,7 +573,7 @@ fn check_loops(models: [Model], first: Id) fails Refusal {
 
 // The links between the newcomers that have no lookahead, by the ids that they'll get.
 fn instant_wiring(models: [Model], first: Id) -> Wiring {
-  proved require have_distinct_names(models)
+  proved require have_distinct_names(models) and first + models.size <= Size.largest()
   claim every id: Id { result.has(id) == is_instant_newcomer(models, first, id) }
   claim every to, inputs in result {
     every from, _ in result { inputs.has(from) == declares_input(models, first, from, to) }

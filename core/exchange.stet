@@ -31,7 +31,7 @@ pub spec fn are_tight(clocks: [ModelClock], promises: [Int]) -> Bool {
 // Updates the promises after one model's own time has moved on. Returns the models whose promises
 // may have risen.
 pub fn exchange_promises(clocks: [ModelClock], edit promises: List<Int>, moved: Id) -> List<Id> {
-  proved require are_justified(clocks, promises)
+  proved require are_justified(clocks, promises) and moved < clocks.size
   proved require every id in 0..clocks.size { id == moved or is_tight(clocks, promises, id) }
   claim are_justified(clocks, promises) and are_tight(clocks, promises)
   claim every id in 0..clocks.size { promises[id] >= (old promises)[id] }
@@ -47,7 +47,7 @@ pub fn exchange_promises(clocks: [ModelClock], edit promises: List<Int>, moved: 
 
 // Raises a model's promise, and each one that it was holding down, as if they had no inputs.
 fn raise_dependents(clocks: [ModelClock], edit promises: List<Int>, moved: Id) -> List<Id> {
-  proved require are_justified(clocks, promises)
+  proved require are_justified(clocks, promises) and moved < clocks.size
   proved require every id in 0..clocks.size { id == moved or is_tight(clocks, promises, id) }
   claim are_in_bounds(clocks, old promises, promises) and are_tight(clocks, promises)
   claim every id in 0..clocks.size { promises[id] == (old promises)[id] or result.has(id) }
@@ -64,6 +64,7 @@ fn raise_dependents(clocks: [ModelClock], edit promises: List<Int>, moved: Id) -
       promises[other] == (old promises)[other] or promises[other] == clocks[other].own_promise()
     }
 
+    invariant every other in pending { other < clocks.size }
     invariant every other in 0..clocks.size {
       is_tight(clocks, promises, other) or pending.has(other)
     }
@@ -99,7 +100,7 @@ fn lower_to_inputs(
 ) {
   proved require are_justified(clocks, before) and are_in_bounds(clocks, before, promises)
   proved require every id in 0..clocks.size { promises[id] == before[id] or raised.has(id) }
-  proved require are_tight(clocks, promises)
+  proved require are_tight(clocks, promises) and every id in raised { id < clocks.size }
   claim are_in_bounds(clocks, before, promises) and are_tight(clocks, promises)
   claim every id in 0..clocks.size { promises[id] == before[id] or raised.has(id) }
   claim every id in 0..clocks.size { raised.has(id) or is_heeded(clocks, promises, id) }
@@ -142,7 +143,7 @@ fn lower_listeners(
 ) {
   proved require are_justified(clocks, before) and are_in_bounds(clocks, before, promises)
   proved require every id in 0..clocks.size { raised.has(id) or is_heeded(clocks, promises, id) }
-  proved require are_tight(clocks, promises)
+  proved require are_tight(clocks, promises) and every id in raised { id < clocks.size }
   claim are_in_bounds(clocks, before, promises) and are_tight(clocks, promises)
   claim every id in 0..clocks.size { promises[id] <= (old promises)[id] }
   claim every id in 0..clocks.size { is_heeded(clocks, promises, id) }
@@ -154,6 +155,7 @@ fn lower_listeners(
       is_heeded(clocks, promises, id) or unsent.items().has((promises[id], id))
     }
 
+    invariant every entry in unsent.items() { entry.1 < clocks.size }
     decreases (promises.sum(), unsent.size)
 
     if promise != promises[sender] { continue }  // It has been lowered since, and queued again.
@@ -164,6 +166,7 @@ fn lower_listeners(
       invariant promises.sum() < total or (promises.sum() == total and unsent.size == queued)
       invariant are_in_bounds(clocks, before, promises) and promises[sender] == promise
       invariant are_tight(clocks, promises)
+      invariant every entry in unsent.items() { entry.1 < clocks.size }
       invariant every id in 0..clocks.size {
         id == sender or is_heeded(clocks, promises, id) or unsent.items().has((promises[id], id))
       }

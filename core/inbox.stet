@@ -50,7 +50,7 @@ pub fn Inbox.take_through(edit self, time: Time) -> List<Message<T>> {
       message.time <= time and every left in @messages() { message.time <= left.time }
     }
 
-    first = @queue.pop(comes_before) else panic("the queue has an earliest message")
+    first = @queue.pop(comes_before) else never
     taken.push(first.message)
   }
 

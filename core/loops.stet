@@ -232,7 +232,7 @@ fn walk_upstream(
     } else if unvisited.swap_remove(input) {
       path.push(input)
     } else {
-      at = path.find(input) else panic("a suspect that has been visited is on the path")
+      at = path.find(input) else never  // A suspect that has been visited is on the path.
       return [input] + path[at + 1..].reversed()
     }
   }

@@ -72,6 +72,7 @@ pub fn Timeline.link_all(edit self, senders: [Id], receiver: Id) {
 }
 
 pub fn Timeline.retire(edit self, id: Id) {
+  proved require id < @clocks.size
   claim @clocks.size == old @clocks.size
   claim every other, clock in old @clocks { other == id or @clocks[other].has_same_times(clock) }
   claim every to, clock in old @clocks {
@@ -198,6 +199,8 @@ pub fn Timeline.grant_next(edit self) -> Id? {
 // The least that a new input of a model has to promise. An earlier message could land in the
 // model's past, or wake it soon enough to break its own promise.
 pub fn Timeline.earliest_input(self, id: Id) -> Int {
+  proved require id < @clocks.size
+
   clock = @clocks[id]
   after_grant = if clock.granted is some(granted) { granted + 1 } else { 0 }
   if clock.phase is not :awaiting_event { return after_grant }
@@ -206,6 +209,8 @@ pub fn Timeline.earliest_input(self, id: Id) -> Int {
 
 // The input that has promised least. Of several that tie, it's the one that was admitted first.
 pub fn Timeline.slowest_input(self, id: Id) -> Id? {
+  proved require id < @clocks.size
+
   @clocks[id].inputs.keys().min_by(input => (@promises[input], input))
 }
 
