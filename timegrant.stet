@@ -6,13 +6,13 @@
 
 pub module
 
+part core/admission
+
 must terminate
 must only panic explicitly
 
 import ./core/inbox { Inbox, are_in_time_order }
-import ./core/loops {
-  Wiring, feeds, find_loop, find_loop_through, have_no_instant_knot, is_instant_knot, is_knot,
-}
+import ./core/loops { Wiring, find_loop, find_loop_through, have_no_instant_knot, is_instant_knot }
 import ./core/model_clock { Id, ModelClock }
 import ./core/progress
 import ./core/refusal
@@ -422,112 +422,6 @@ pub fn Coordinator.listeners(self, model: Str) -> List<Text> fails Refusal {
   @timeline.clocks[@id_of(model)].listeners.keys().sorted().map(id => @names[id])
 }
 
-// A retired model's name stays taken, since a newcomer would take its last promise back.
-fn Coordinator.check_names(self, newcomers: [Model]) fails Refusal {
-  claim succeeds == (@are_names_free(newcomers) and @are_inputs_known(newcomers))
-  claim never fails :zero_lookahead_loop(_)
-
-  var new_names = Set<Text>()
-  for at, model in newcomers {
-    invariant @are_names_free(newcomers[..at])
-    invariant every name: Text { new_names.has(name) == has_name(newcomers[..at], name) }
-
-    if @ids.has(model.name) or not new_names.add(model.name) { fail :name_taken(model.name) }
-  }
-
-  for model in newcomers {
-    for input in model.inputs {
-      if not new_names.has(input) { _ = @live_id(input) }
-    }
-  }
-}
-
-fn Coordinator.add_models(edit self, models: [Model]) {
-  proved require @are_names_free(models)
-  claim @names == old @names + models.map(model => model.name)
-  claim every model in models {
-    @is_newcomer(model) and @clock_of(model.name).inputs.size == 0
-  }
-
-  claim @keeps_inputs(old self) and @keeps_times(old self)
-
-  for at, model in models {
-    invariant @names == old @names + models[..at].map(done => done.name)
-    invariant @keeps_inputs(old self) and @keeps_times(old self)
-    invariant @names.size == @inboxes.size and @names.size == @timeline.clocks.size
-    invariant @names.size == old @names.size + at
-    invariant every i in 0..at {
-      id = old @names.size + i
-      @ids.get(models[i].name) == id
-        and is_fresh(@timeline.clocks[id], models[i])
-        and @inboxes[id].messages().size == 0
-        and @timeline.clocks[id].inputs.size == 0
-    }
-
-    @ids[model.name] = @names.size
-    @names.push(model.name)
-    @inboxes.push(Inbox.new())
-    @timeline.add(model.lookahead, model.start)
-  }
-}
-
-// The models are the last ones that were added.
-fn Coordinator.link_inputs(edit self, models: [Model]) {
-  spec first = old @names.size - models.size
-  proved require first >= 0 and every at, model in models { @names[first + at] == model.name }
-  proved require every model in models {
-    @is_newcomer(model) and @clock_of(model.name).inputs.size == 0
-  }
-
-  proved require every model in models {
-    every input in model.inputs { @ids.has(input) }
-  }
-
-  proved require every group: List<Id> { not is_declared_knot(models, first, group) }
-  proved require every to in 0..first {
-    every from in @timeline.clocks[to].inputs { from < first }
-  }
-
-  claim every model in models { @is_newcomer(model) and @has_declared_inputs(model) }
-  claim @keeps_times(old self)
-  claim every to in 0..first {
-    identical(@timeline.clocks[to].inputs, (old @timeline.clocks)[to].inputs)
-  }
-
-  for at, model in models {
-    invariant @timeline.clocks.size == @names.size and @keeps_times(old self)
-    invariant every done in models[..at] { @has_declared_inputs(done) }
-    invariant every to in 0..@names.size {
-      first <= to < first + at
-        or identical(@timeline.clocks[to].inputs, (old @timeline.clocks)[to].inputs)
-    }
-
-    @timeline.link_all(model.inputs.map(input => @ids[input]), @ids[model.name])
-  }
-
-  prove every group: List<Id> {
-    if is_instant_knot(@timeline.clocks, group) { is_declared_knot(models, first, group) }
-  } by {
-    // No newcomer feeds an older model, so any of those would have been a knot already.
-    older = group.filter(id => id < first)
-    prove every id in older { group.has(id) and id < first }
-    prove every id in group { id >= first or older.has(id) }
-    prove every id in older {
-      any input in older { (old @timeline.clocks)[id].inputs.has(input) }
-    } by {
-      if group.first_where(input => @has_link(input, id)) is some(input) {
-        prove (old @timeline.clocks)[id].inputs.has(input)
-        prove input < first
-        prove older.has(input)
-      }
-    }
-
-    prove not is_instant_knot(old @timeline.clocks, older)
-    prove older.size == 0
-    prove every id in group { id >= first }
-  }
-}
-
 fn Coordinator.id_of(self, model: Str) -> Id fails Refusal {
   @ids.get(model) else fail :unknown_model(model)
 }
@@ -554,60 +448,6 @@ fn Coordinator.requester_id(self, model: Str, time: Int) -> Id fails Refusal {
 
   if time > max_time { fail :past_max_time(time) }
   id
-}
-
-// In a loop with no lookahead, each model would wait forever for the one before it. No lookahead is
-// negative, so such a loop is made up of models whose own lookahead is zero.
-fn check_loops(models: [Model], first: Id) fails Refusal {
-  proved require have_distinct_names(models) and first + models.size <= Size.largest()
-  claim if succeeds {
-    every group: List<Id> { not is_declared_knot(models, first, group) }
-  } else {
-    fails :zero_lookahead_loop(names) and is_declared_loop(models, names)
-  }
-
-  if find_loop(instant_wiring(models, first)) is some(ids) {
-    fail :zero_lookahead_loop(ids.map(id => models[id - first].name))
-  }
-}
-
-// The links between the newcomers that have no lookahead, by the ids that they'll get.
-fn instant_wiring(models: [Model], first: Id) -> Wiring {
-  proved require have_distinct_names(models) and first + models.size <= Size.largest()
-  claim every id: Id { result.has(id) == is_instant_newcomer(models, first, id) }
-  claim every to, inputs in result {
-    every from, _ in result { inputs.has(from) == declares_input(models, first, from, to) }
-  }
-
-  var ids = Map<Text, Id>(), wiring = Wiring()
-  for at, model in models {
-    invariant every name, id in ids { first <= id < first + at and models[id - first].name == name }
-    invariant every i in 0..at {
-      models[i].lookahead > 0 or ids.get(models[i].name) == first + i
-    }
-
-    if model.lookahead == 0 { ids[model.name] = first + at }
-  }
-
-  for at, model in models {
-    invariant every id: Id {
-      wiring.has(id) == (id < first + at and is_instant_newcomer(models, first, id))
-    }
-
-    invariant every to, inputs in wiring {
-      every from: Id {
-        if is_instant_newcomer(models, first, from) {
-          inputs.has(from) == declares_input(models, first, from, to)
-        }
-      }
-    }
-
-    if model.lookahead == 0 {
-      wiring[first + at] = model.inputs.filter_map(name => ids.get(name))
-    }
-  }
-
-  wiring
 }
 
 // The claims above are written in these terms.
@@ -690,24 +530,6 @@ spec fn is_declared_loop(models: [Model], names: [Text]) -> Bool {
 // In a loop, the last comes before the first.
 spec fn name_before(names: [Text], at: Int) -> Text {
   names[if at == 0 { names.size - 1 } else { at - 1 }]
-}
-
-// These three number the newcomers from `first`.
-spec fn is_instant_newcomer(models: [Model], first: Int, id: Int) -> Bool {
-  first <= id < first + models.size and models[id - first].lookahead == 0
-}
-
-spec fn declares_input(models: [Model], first: Int, from: Int, to: Int) -> Bool {
-  first <= from < first + models.size
-    and first <= to < first + models.size
-    and models[to - first].inputs.has(models[from - first].name)
-}
-
-spec fn is_declared_knot(models: [Model], first: Int, group: [Id]) -> Bool {
-  group.size > 0 and every id in group {
-    is_instant_newcomer(models, first, id)
-      and any input in group { declares_input(models, first, input, id) }
-  }
 }
 
 spec fn Coordinator.is_newcomer(self, model: Model) -> Bool {
