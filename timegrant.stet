@@ -11,7 +11,7 @@ part core/admission
 must terminate
 must only panic explicitly
 
-import ./core/inbox { Inbox, are_in_time_order }
+import ./core/inbox { Inbox, are_in_order }
 import ./core/loops { Wiring, find_loop, find_loop_through, have_no_instant_knot, is_instant_knot }
 import ./core/model_clock { Id, ModelClock }
 import ./core/progress
@@ -202,7 +202,7 @@ pub fn Coordinator.retire(edit self, model: Str) -> List<Message<T>> fails Refus
   // It hands back all of the model's mail, and keeps none.
   claim if succeeds {
     is_permutation(result, (old self).mail_for(model))
-      and are_in_time_order(result)
+      and are_in_order(result)
       and @mail_for(model).size == 0
       and @keeps_other_mail(old self, model)
   }
@@ -259,7 +259,7 @@ pub fn Coordinator.next_grant(edit self) -> Grant<T>? {
   // It delivers exactly the messages that are due, and keeps the rest.
   claim if result is some(grant) {
     is_permutation(@mail_for(grant.model) + grant.messages, (old self).mail_for(grant.model))
-      and are_in_time_order(grant.messages)
+      and are_in_order(grant.messages)
       and (every message in grant.messages { message.time <= grant.time })
       and (every message in @mail_for(grant.model) { message.time > grant.time })
       and @keeps_other_mail(old self, grant.model)

@@ -40,14 +40,14 @@ pub fn Inbox.take_through(edit self, time: Time) -> List<Message<T>> {
   claim is_permutation(@messages() + result, (old self).messages())
   claim every message in result { message.time <= time }
   claim every message in @messages() { message.time > time }
-  claim are_in_time_order(result)
+  claim are_in_order(result)
 
   var taken = List<Message<T>>()
   while @earliest_time() is some(earliest) and earliest <= time {
     invariant is_permutation(@messages() + taken, (old self).messages())
-    invariant are_in_time_order(taken)
+    invariant are_in_order(taken)
     invariant every message in taken {
-      message.time <= time and every left in @messages() { message.time <= left.time }
+      message.time <= time and every left in @messages() { may_precede(message, left) }
     }
 
     first = @queue.pop(comes_before) else never
@@ -57,8 +57,13 @@ pub fn Inbox.take_through(edit self, time: Time) -> List<Message<T>> {
   taken
 }
 
-pub spec fn are_in_time_order<T: Owned>(messages: [Message<T>]) -> Bool {
-  every i in 1..messages.size { messages[i - 1].time <= messages[i].time }
+// By time, and then by the sender's name.
+pub spec fn are_in_order<T: Owned>(messages: [Message<T>]) -> Bool {
+  every i in 1..messages.size { may_precede(messages[i - 1], messages[i]) }
+}
+
+spec fn may_precede<T: Owned>(a: Message<T>, b: Message<T>) -> Bool {
+  a.time < b.time or (a.time == b.time and a.sender <= b.sender)
 }
 
 // Ties go by the sender's name and not by arrival, which depends on whose simulator ran faster.
