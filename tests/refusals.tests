@@ -1,0 +1,36 @@
+// The claims say when a call is refused. This checks the reason that it gives.
+
+import timegrant { Model, Refusal, max_time }
+import ./helpers { started }
+
+fn reason(call: fn() fails Refusal) -> Text {
+  call() catch refusal { return "{refusal}" }
+  "accepted"
+}
+
+test "each refusal names the right models and times" {
+  var plant = started([
+    Model { name: "pump", lookahead: 5, start: 10 },
+    Model { name: "tank", lookahead: 0, inputs: ["pump"], start: 12 },
+    Model { name: "gauge", lookahead: 0, inputs: ["tank"], start: 20 },
+    Model { name: "rain", lookahead: 1, start: 3 },
+    Model { name: "hose", lookahead: 1 },
+  ])
+
+  _ = plant.retire("hose")
+  expect reason(() => plant.request_step("well", 1)) == "there is no model named well"
+  expect reason(() => plant.admit([Model { name: "hose", lookahead: 1 }]))
+    == "the name hose is taken"
+  expect reason(() => plant.connect("pump", "hose")) == "hose has retired"
+  expect reason(() => plant.connect("gauge", "tank"))
+    == "the loop through tank, gauge has no lookahead"
+  expect reason(() => plant.connect("rain", "tank")) == "rain has promised 4, and tank needs 13"
+  expect reason(() => plant.request_step("gauge", 30)) == "gauge is still waiting for a grant"
+  expect reason(() => plant.request_next_event("pump", until: 9))
+    == "pump can't go back to 9, as it was granted 10"
+  expect reason(() => plant.send("rain", "tank", 20, "drizzle")) == "rain isn't an input of tank"
+  expect reason(() => plant.send("pump", "tank", 14, "open"))
+    == "pump can't send for 14, as its lookahead reaches to 15"
+  expect reason(() => plant.send("pump", "tank", max_time + 1, "open"))
+    == "4611686018427387904 is after the last time, which is 4611686018427387903"
+}
