@@ -8,6 +8,7 @@ pub module
 
 part core/admission
 
+must be proved
 must terminate
 must only panic explicitly
 
@@ -94,6 +95,10 @@ pub type Coordinator<T: Owned> {
   claim every pub method except [next_grant] {
     every id, clock in old @timeline.clocks { @timeline.clocks[id].granted == clock.granted }
   }
+  // Only these calls change whether a model is running, or the time that it's waiting for.
+  claim every pub method except [retire, next_grant, send, request_step, request_next_event] {
+    @keeps_times(old self)
+  }
   // Only these three calls add or remove an input.
   claim every pub method except [admit, connect, retire] { @keeps_inputs(old self) }
   // Only `admit` adds a model.
@@ -136,7 +141,7 @@ pub fn Coordinator.admit(edit self, models: [Model]) fails Refusal {
       and every model in models { @is_newcomer(model) and @has_declared_inputs(model) }
   }
 
-  claim @keeps_inputs(old self) and @keeps_times(old self)
+  claim @keeps_inputs(old self)
 
   @check_names(models)
   check_loops(models, first: @names.size)
@@ -153,7 +158,6 @@ pub fn Coordinator.connect(edit self, sender: Str, receiver: Str) fails Refusal 
   claim if (old self).may_connect(sender, receiver) { succeeds or fails :zero_lookahead_loop(_) }
   claim if fails :zero_lookahead_loop(names) { @is_loop_with_link(sender, receiver, names) }
   claim if fails { identical(self, old self) }
-  claim @keeps_times(old self)
 
   // It adds that one input, and no other.
   claim if succeeds {
