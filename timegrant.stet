@@ -423,7 +423,15 @@ pub fn Coordinator.listeners(self, model: Str) -> List<Text> fails Refusal {
       and every to, name in @names { result.has(name) == @has_link(@ids[model], to) }
   }
 
-  @timeline.clocks[@id_of(model)].listeners.keys().sorted().map(id => @names[id])
+  from = @id_of(model)
+  ids = @timeline.clocks[from].listeners.keys().sorted()
+  names = ids.map(id => @names[id])
+
+  // The proof is only found by luck without these steps.
+  prove every to in 0..@names.size { ids.has(to) == @has_link(from, to) }
+  prove every at, id in ids { names[at] == @names[id] }
+  prove every id in ids { names.has(@names[id]) }
+  names
 }
 
 fn Coordinator.id_of(self, model: Str) -> Id fails Refusal {

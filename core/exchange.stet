@@ -7,6 +7,7 @@
 // on how far away the next event is.
 
 import ./model_clock { Id, ModelClock, links_agree }
+import ./ticks { end_of_time }
 
 // No model promises more than its own time and its inputs' promises allow.
 pub spec fn are_justified(clocks: [ModelClock], promises: [Int]) -> Bool {
@@ -69,7 +70,7 @@ fn raise_dependents(clocks: [ModelClock], edit promises: List<Int>, moved: Id) -
       is_tight(clocks, promises, other) or pending.has(other)
     }
 
-    decreases (count_held_down(clocks, promises), pending.size)
+    decreases (room_to_rise(promises), pending.size)
 
     previous = promises[id]
     if previous >= clocks[id].own_promise() { continue }
@@ -200,6 +201,6 @@ spec fn is_heeded(clocks: [ModelClock], promises: [Int], sender: Int) -> Bool {
   }
 }
 
-spec fn count_held_down(clocks: [ModelClock], promises: [Int]) -> Int {
-  range_list(0, clocks.size).count(id => promises[id] < clocks[id].own_promise())
+spec fn room_to_rise(promises: [Int]) -> Int {
+  promises.sum(promise => max(end_of_time - promise, 0))
 }
