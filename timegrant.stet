@@ -622,6 +622,8 @@ pub proof fn waits_form_no_loop(coordinator: Coordinator<Int>, names: List<Text>
 
   (clocks, promises) = (coordinator.timeline.clocks, coordinator.timeline.promises)
   group = names.map(name => coordinator.ids[name])
+
+  // The input that has promised least is at least a lookahead behind the model that waits for it.
   prove every i, name in names {
     if coordinator.status(name) is :waiting(wait) {
       progress.is_behind(clocks, promises, coordinator.ids[wait.neighbor], group[i])

@@ -107,7 +107,6 @@ fn lower_to_inputs(
   claim every id in 0..clocks.size { raised.has(id) or is_heeded(clocks, promises, id) }
 
   for at, id in raised {
-    invariant are_in_bounds(clocks, before, promises) and are_tight(clocks, promises)
     invariant every other in 0..clocks.size {
       promises[other] == before[other] or raised.has(other)
     }

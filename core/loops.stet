@@ -92,13 +92,7 @@ pub fn find_loop_through(clocks: [ModelClock], sender: Id, receiver: Id) -> List
     every group: List<Id> { not is_knot_with_link(clocks, sender, receiver, group) }
   }
 
-  if clocks[sender].lookahead > 0 or clocks[receiver].lookahead > 0 {
-    prove every group: List<Id> {
-      if is_knot_with_link(clocks, sender, receiver, group) { is_instant_knot(clocks, group) }
-    }
-
-    return none
-  }
+  if clocks[sender].lookahead > 0 or clocks[receiver].lookahead > 0 { return none }
 
   // A new loop can only pass through models that the receiver reaches with no delay.
   var wiring = wiring_downstream(clocks, receiver)
@@ -114,20 +108,18 @@ pub fn find_loop_through(clocks: [ModelClock], sender: Id, receiver: Id) -> List
   } by {
     // Any others would have been a knot already.
     others = group.filter(id => not wiring.has(id))
-    prove every id in others { group.has(id) and not wiring.has(id) }
-    prove every id in group { wiring.has(id) or others.has(id) }
     prove every id in others {
       any input in others { clocks[id].inputs.has(input) }
     } by {
       if group.first_where(input => feeds_with_link(clocks, sender, receiver, input, id))
           is some(input) {
         prove clocks[id].inputs.has(input) and clocks[input].listeners.has(id)
-        prove others.has(input)
       }
     }
 
     prove not is_instant_knot(clocks, others)
-    prove others.size == 0
+
+    // So there are no others.
     prove every id in group { wiring.has(id) }
   }
 

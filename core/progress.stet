@@ -26,16 +26,11 @@ pub proof fn is_no_deadlock(clocks: [ModelClock], promises: [Int], group: List<I
   if is_deadlock(clocks, promises, group) and group.min_by(id => promises[id]) is some(lowest) {
     // Those that have promised least would be a knot with no lookahead.
     least = group.filter(id => promises[id] == promises[lowest])
-    prove every id in least { group.has(id) and promises[id] == promises[lowest] }
-    prove every id in group { promises[id] > promises[lowest] or least.has(id) }
     prove every id in least {
       clocks[id].lookahead == 0 and any input in least { clocks[id].inputs.has(input) }
-    } by {
-      if group.first_where(input => is_behind(clocks, promises, input, id)) is some(input) {
-        prove least.has(input)
-      }
     }
 
+    // That contradicts what was required.
     prove is_instant_knot(clocks, least)
   }
 }
