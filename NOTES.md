@@ -21,6 +21,6 @@
 - A send to a retired model is refused. What a model sent before it retired is still delivered.
 - A retired model's name can't be used again, and a small record of it is kept for the rest of the run.
 - A model may be its own input, if it has some lookahead. Naming or connecting an input twice is the same as doing so once.
-- A loop with no lookahead is refused midway too, by `admit` and by `connect`.
+- A loop with no lookahead is refused midway too, by `admit` and by `connect`. If a call would make several, the refusal names just one, which may not be the shortest.
 - When grants tie for earliest, or inputs tie for the least promise, the model that was admitted first is chosen.
 - A grant counts only once `next_grant` has returned it. Until then, a new input can make a ready model wait again.

@@ -59,20 +59,43 @@ With 10 models, a grant takes under 1 µs. A request costs more the more models'
 
 ## What's proved
 
-These hold for calls that return. They're checked with Int payloads and with the examples' payloads.
-
+**Safety**
 - No model receives a message at or before a time that it has already been granted, and its grants never go back. That holds through admitting, connecting and retiring.
-- A time is granted only when every input that's linked to the model has promised a later one.
-- A send is accepted exactly when it keeps the lookahead that its sender declared, its time is in range, the sender is running, and the receiver is linked to it and hasn't retired.
+- A time is granted only when every one of the model's inputs has promised a later one.
+- A send is accepted exactly when it keeps the lookahead that its sender declared, its time is in range, the sender is running, and the receiver has it as an input and hasn't retired.
 - A promise never moves backward, and no accepted message is earlier than its sender's promise.
-- No message is lost or repeated. Each is kept until its receiver gets a grant that covers its time, or retires. A grant's messages are in time order.
-- The neighbor that a wait names is an input whose promise isn't past the time that the wait gives.
+- No message is lost or repeated. Each is kept until its receiver gets a grant that covers its time, or until `retire` hands it back, and then it's gone. Both give messages in order of time, and then of the sender's name.
+- A retired model stays retired, holds no mail, and gets no more grants.
 - A refused call changes nothing.
+
+**Loops and links**
+- No Coordinator ever has a loop with zero total lookahead, whether from setup, `admit` or `connect`. When a call is refused for one, the loop that it names is one that the call would really have made.
+- Apart from such a loop, setup and `admit` refuse only a name that's taken, or an input that's unknown or retired. `connect` refuses only an unknown or retired model, or a sender that hasn't promised `earliest_input`, which is the least promise that keeps the receiver's last grant and its own promise safe.
+- A model's inputs are just those that were declared or connected, less those that have retired, and `listeners` names just the models that it feeds.
+
+**Progress**
+- A running model's request is accepted exactly when its time is from the model's last grant to `max_time`. The grant is for that step's time, or for the model's next message or `until`, whichever is sooner. A first grant is for the model's `start`.
+- If any grant is safe, `next_grant` returns the earliest. Ties go to the model that was admitted first.
+- A model promises all that it can: its lookahead after its own time, or if it awaits an event, after the soonest that its inputs' promises let it be woken.
+- The models are never all stuck: `next_grant` returns none only while some model is running, or once all have retired.
+- `status` is right. A wait names the input that has promised least, whose promise isn't past the time that the wait gives. No models wait for each other in a circle.
+- Every call ends. No index, sum or range check in the package's own code can fail, apart from the count that's mentioned below.
+
+**Where the proofs stop**
+- They're checked with Int payloads and with the examples' payloads, and take the claims of Stet's own libraries as given.
+- They're about calls that return, and don't rule out running out of memory, or a panic inside those libraries.
+- They don't say how long a call takes, or that a run finishes. A simulator that never makes its next request, or keeps asking for the same time, can hold up those that it feeds.
+
+## What's checked at run time
+
+- A `Model`'s lookahead and start are in range. That's checked in your code, as you build one. `earliest_input` is `max_time + 1` for a model that has been granted `max_time`, and that's too late to be a start.
+- Each model's count of incoming messages is checked for overflow, which would take 2^63 of them.
 
 ## What's only tested
 
-- A loop with no lookahead is rejected, and no other loop is. Every setup of three models is tried.
-- The links are just the inputs that were declared or connected, less those that have retired.
-- A grant is offered as soon as it's safe, earliest first, and is for the step or the event that was asked for. The models are never all stuck, and a wait names the input that has promised least. Long random runs compare all of this with a plain coordinator that uses classic null messages.
-- Messages for the same time come in the order above, and so do those that `retire` returns.
+- One sender's messages for the same time come in the order that they were sent.
 - A run gives each model the same grants and messages whichever simulators are faster. That's for a fixed set of models, since the moment at which you admit, connect or retire one is up to you.
+- The reason that a refusal gives, unless it's a loop, and that a loop names each of its models only once.
+- `listeners` names each model once, in the order that they were admitted.
+
+Long random runs also compare the package with a plain coordinator that uses classic null messages. They use small times, times up to `max_time`, and huge lookaheads. Those that mix tiny and huge ones use a plain search for the promises instead, since null messages would take years.
