@@ -213,7 +213,10 @@ pub fn Coordinator.retire(edit self, model: Str) -> List<Message<T>> fails Refus
 
   id = @live_id(model)
   @timeline.retire(id)
-  @inboxes[id].take_through(max_time)
+
+  // An emptied inbox would keep its memory for the rest of the run.
+  var undelivered = replace(edit @inboxes[id], Inbox.new())
+  undelivered.take_through(max_time)
 }
 
 // Returns the earliest grant that's safe to make, or none if there's none until a running model

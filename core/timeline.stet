@@ -85,6 +85,10 @@ pub fn Timeline.retire(edit self, id: Id) {
   announce(@clocks, edit @promises, edit @ready, id)
   @unlink_inputs(id)
   @unlink_listeners(id)
+
+  // The clock is kept for the rest of the run, and an emptied Set still holds its memory.
+  @clocks[id].inputs.shrink_to_fit()
+  @clocks[id].listeners.shrink_to_fit()
 }
 
 fn Timeline.unlink_inputs(edit self, id: Id) {
