@@ -91,3 +91,13 @@ test "a model that has been granted the last time needs a new input to promise m
   expect plant.connect("rain", "tank") fails :sender_behind(_)
   plant.connect("hose", "tank")
 }
+
+test "a replacement that comes after the last time is refused, and doesn't crash its caller" {
+  var plant = pump_and_tank()
+  plant.request_next_event("tank", until: max_time)
+  _ = plant.retire("pump")
+  expect grants(edit plant) == "tank {max_time}"
+  expect plant.admit([
+    Model { name: "spare", lookahead: 5, start: plant.earliest_input("tank") },
+  ]) fails :past_max_time(_)
+}
