@@ -409,7 +409,7 @@ pub fn Coordinator.promise(self, model: Str) -> Int fails Refusal {
 }
 
 // The least that a sender has to have promised to be connected to this model now.
-pub fn Coordinator.earliest_input(self, model: Str) -> Int fails Refusal {
+pub fn Coordinator.earliest_input(self, model: Str) -> Time fails Refusal {
   claim succeeds == @is_live(model)
   claim if succeeds {
     every promise: Int { (promise >= result) == @is_enough_for(model, promise) }
