@@ -48,6 +48,7 @@ A model takes a grant, sends its messages, and asks for its next time. Its first
 | `status(model)` | Says whether it's running, ready, retired or waiting. A wait names the neighbor that's responsible, and that neighbor's promise. |
 | `admit(models)` | Adds models midway. |
 | `connect(sender, receiver)` | Gives a model a new input. The sender has to have promised at least `earliest_input(receiver)`, so start a newcomer there, or let it catch up first. |
+| `earliest_input(model)` | Returns the least that a new input has to promise. It's refused once the model has been granted `max_time`, since no message can reach it after that. |
 | `retire(model)` | Takes a model out, and returns the messages that it had yet to receive. |
 | `promise(model)`, `listeners(model)` | Return its promise, and the models that it may send to. |
 
@@ -71,6 +72,7 @@ With 10 models, a grant takes under 1 µs. A request costs more the more models'
 **Loops and links**
 - No Coordinator ever has a loop with zero total lookahead, whether from setup, `admit` or `connect`. When a call is refused for one, the loop that it names is one that the call would really have made.
 - Apart from such a loop, setup and `admit` refuse only a name that's taken, or an input that's unknown or retired. `connect` refuses only an unknown or retired model, or a sender that hasn't promised `earliest_input`, which is the least promise that keeps the receiver's last grant and its own promise safe.
+- `earliest_input` returns a time that's in range for a `start`. It refuses only a model that's unknown, has retired or has been granted `max_time`.
 - A model's inputs are just those that were declared or connected, less those that have retired, and `listeners` names just the models that it feeds.
 
 **Progress**
@@ -88,7 +90,7 @@ With 10 models, a grant takes under 1 µs. A request costs more the more models'
 
 ## What's checked at run time
 
-- A `Model`'s lookahead and start are in range. That's checked in your code, as you build one. `earliest_input` is `max_time + 1` for a model that has been granted `max_time`, and that's too late to be a start.
+- A `Model`'s lookahead and start are in range. That's checked in your code, as you build one.
 - Each model's count of incoming messages is checked for overflow, which would take 2^63 of them.
 
 ## What's only tested

@@ -408,14 +408,17 @@ pub fn Coordinator.promise(self, model: Str) -> Int fails Refusal {
   @timeline.promises[@id_of(model)]
 }
 
-// The least that a sender has to have promised to be connected to this model now.
+// The least that a sender has to have promised to be connected to this model now, and so a good
+// start for a newcomer. It's refused once the model has been granted `max_time`, since no message
+// can reach it after that.
 pub fn Coordinator.earliest_input(self, model: Str) -> Time fails Refusal {
-  claim succeeds == @is_live(model)
+  claim succeeds == (@is_live(model) and @clock_of(model).granted != max_time)
   claim if succeeds {
     every promise: Int { (promise >= result) == @is_enough_for(model, promise) }
   }
 
-  @timeline.earliest_input(@live_id(model))
+  earliest = @timeline.earliest_input(@live_id(model))
+  Time.of(earliest) else fail :past_max_time(earliest)
 }
 
 // The models that this one may send to, in the order that they were admitted. None has retired.

@@ -1,5 +1,7 @@
-import timegrant { LateLink, Model, Wait, max_time }
+import timegrant { Coordinator, LateLink, Model, Wait, max_time }
 import ./helpers { grants, pump_and_tank, started }
+
+const after_max_time = max_time + 1
 
 test "a newcomer's first grant waits for its inputs, and carries what they've sent it" {
   var plant = pump_and_tank()
@@ -82,14 +84,19 @@ test "models can come and go by the thousand" {
 
 test "a model that has been granted the last time needs a new input to promise more than that" {
   var plant = started([Model { name: "tank", lookahead: 1, start: max_time }])
-  expect plant.earliest_input("tank") == max_time + 1
+  expect plant.earliest_input("tank") fails :past_max_time(after_max_time)
   plant.admit([
     Model { name: "rain", lookahead: 0, start: max_time },
     Model { name: "hose", lookahead: 1, start: max_time },
   ])
 
-  expect plant.connect("rain", "tank") fails :sender_behind(_)
+  expect plant.connect("rain", "tank") fails :sender_behind(LateLink { needed: after_max_time, .. })
   plant.connect("hose", "tank")
+}
+
+fn add_spare(edit plant: Coordinator<Text>) {
+  plant.admit([Model { name: "spare", lookahead: 5, start: plant.earliest_input("tank") }])
+  plant.connect("spare", "tank")
 }
 
 test "a replacement that comes after the last time is refused, and doesn't crash its caller" {
@@ -97,7 +104,5 @@ test "a replacement that comes after the last time is refused, and doesn't crash
   plant.request_next_event("tank", until: max_time)
   _ = plant.retire("pump")
   expect grants(edit plant) == "tank {max_time}"
-  expect plant.admit([
-    Model { name: "spare", lookahead: 5, start: plant.earliest_input("tank") },
-  ]) fails :past_max_time(_)
+  expect add_spare(edit plant) fails :past_max_time(_)
 }
