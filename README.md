@@ -37,7 +37,7 @@ tank at 3: water from pump
 tank at 13: water from pump
 ```
 
-A model takes a grant, sends its messages, and asks for its next time. Its first grant is for its `start`, which is 0 unless you set it. The Coordinator never runs a model or blocks. To run simulators in parallel, collect every grant that's ready, and pass on each simulator's calls as they come.
+A model takes a grant, sends its messages, and asks for its next time. Its first grant is for its `start`, which is 0 unless you set it. The Coordinator never runs a model or blocks. To run simulators in parallel, collect every grant that's ready, and pass on each simulator's calls as they come. A receiver may then retire while its sender is still working, even at the end of a run, so catch `:retired` from `send`.
 
 | Call | What it does |
 |-|-|
@@ -96,7 +96,7 @@ With 10 models, a grant takes under 1 µs. A request costs more the more models'
 ## What's only tested
 
 - One sender's messages for the same time come in the order that they were sent.
-- A run gives each model the same grants and messages whichever simulators are faster. That's for a fixed set of models, since the moment at which you admit, connect or retire one is up to you.
+- A run gives each model the same grants and messages whichever simulators are faster. That's for models that are all there from setup, and retire at a simulated time of their own, since the moment of any other change is up to you. Speed does decide whether a message that's too late for a retiring receiver is refused or handed back.
 - The reason that a refusal gives, unless it's a loop, and that a loop names each of its models only once.
 - `listeners` names each model once, in the order that they were admitted.
 
