@@ -151,7 +151,7 @@ pub fn Coordinator.admit(edit self, models: [Model]) fails Refusal {
 }
 
 // Makes the sender an input of the receiver. The sender has to have promised the receiver's
-// `earliest_input`, so either start it there, or let it catch up first.
+// `earliest_input`, so start it there. If it starts sooner, it may never catch up.
 pub fn Coordinator.connect(edit self, sender: Str, receiver: Str) fails Refusal {
   // A sender that has promised enough is refused only for a loop that the link would really close.
   claim if succeeds { (old self).may_connect(sender, receiver) }

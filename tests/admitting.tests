@@ -106,3 +106,15 @@ test "a replacement that comes after the last time is refused, and doesn't crash
   expect grants(edit plant) == "tank {max_time}"
   expect add_spare(edit plant) fails :past_max_time(_)
 }
+
+test "an idle model's only input has to be replaced before it retires, and not after" {
+  var plant = pump_and_tank()
+  plant.request_next_event("tank", until: 1000)
+  var too_late = copy plant
+  _ = too_late.retire("pump")
+  expect too_late.earliest_input("tank") == 1000
+
+  add_spare(edit plant)
+  _ = plant.retire("pump")
+  expect grants(edit plant) == "spare 5"
+}

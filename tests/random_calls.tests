@@ -176,3 +176,19 @@ test "so does a run from any seed" (seed: Int, scale: Scale) {
   var trial = run_trial(seed, scale)
   trial.check_every_model()
 }
+
+test "after any run, a newcomer that starts at a model's earliest input can feed it" {
+  set_time_limit(120s)
+  var trial = run_trial(each(0..50), each(Scale.all))
+  for name in trial.plain.members.keys() {
+    if not trial.plain.is_live(name) {
+      expect trial.real.earliest_input(name) fails :retired(_)
+    } else if trial.granted.get(name) == max_time {
+      expect trial.real.earliest_input(name) fails :past_max_time(_)
+    } else {
+      start = trial.real.earliest_input(name)
+      trial.real.admit([Model { name: "new {name}", lookahead: 0, start }])
+      trial.real.connect("new {name}", name)
+    }
+  }
+}
