@@ -4,6 +4,8 @@
 - **May a message arrive at exactly a time that was granted?** The spec only rules out earlier ones. We rule out both: a grant of T waits until every input has promised a time after T, so it carries every message up to and including T. Otherwise what a model sees at T would depend on which simulator ran faster.
 - **How does a model that's already running hear from one that's admitted later?** It couldn't have declared that input. We add `connect`, which is refused while the new input could still send something that undercuts the receiver's last grant or its promise.
 - **Should a send to a model that has just retired be refused?** We refuse it. So with simulators in parallel, the same send is accepted in one run and refused in another, and a caller that doesn't catch `:retired` fails only now and then. The alternative is to accept the message and drop it, which would lose it silently.
+- **May a model get a message from before its `start`?** It may: one that starts at 20 gets a message for 5 with its first grant, as it would at the end of a step. If a model can't handle that, the alternative is to refuse the send, and then senders would need to know each listener's start.
+- **How large a network has to be fast?** The spec gives no size. README.md lists the costs that grow with it, which start to matter at about 10,000 models. A queue of promises for each model, and a loop search from both ends, would cut two of them, but add state and proofs.
 
 ## Rules that must always hold
 1. No model receives a message at or before a time that it has already been granted.

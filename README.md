@@ -56,7 +56,9 @@ A bad call fails with a `Refusal`, whose cases are in core/refusal.stet. Time is
 
 examples/heating.stet has a feedback loop, and a model that joins and leaves midway. examples/benchmark.stet times large runs. Build either as in `stet build examples/heating.stet -o tmp/heating`.
 
-With 10 models, a grant takes under 1 µs. A request costs more the more models' promises it raises: with 10,000 models, a grant took up to 3 µs with fixed steps, and up to 300 µs when all of them awaited events. A long quiet stretch of simulated time costs nothing extra.
+With 10 models, a grant takes under 1 µs. A request costs more the more models' promises it raises: with 10,000 models, a grant took up to 3 µs with fixed steps, and up to 300 µs when all of them awaited events. A long quiet stretch of simulated time costs nothing extra. Two other costs grow with the square of a network's size:
+- A request may look at every input of the models that it feeds. With 10,000 models feeding one that awaits events, a grant took 9 µs, and with 40,000 it took 38 µs.
+- A `connect` between two models with no lookahead searches all that the receiver reaches with no delay. Connecting a chain of 20,000 from its far end took 14 s, so declare such links as `inputs`, which are searched just once.
 
 ## What's proved
 
@@ -86,7 +88,7 @@ With 10 models, a grant takes under 1 µs. A request costs more the more models'
 **Where the proofs stop**
 - They're checked with Int payloads and with the examples' payloads, and take the claims of Stet's own libraries as given.
 - They're about calls that return, and don't rule out running out of memory, or a panic inside those libraries.
-- They don't say how long a call takes, or that a run finishes. A simulator that never makes its next request, or keeps asking for the same time, can hold up those that it feeds.
+- They don't say how long a call takes, or that a run finishes. A simulator that never makes its next request holds up those that it feeds. One that keeps asking for the same time, as with an `until` that it has already reached, always has the earliest grant, so it holds up every model if you run one grant at a time.
 
 ## What's checked at run time
 
@@ -99,5 +101,6 @@ With 10 models, a grant takes under 1 µs. A request costs more the more models'
 - A run gives each model the same grants and messages whichever simulators are faster. That's for models that are all there from setup, and retire at a simulated time of their own, since the moment of any other change is up to you. Speed does decide whether a message that's too late for a retiring receiver is refused or handed back.
 - The reason that a refusal gives, unless it's a loop, and that a loop names each of its models only once.
 - `listeners` names each model once, in the order that they were admitted.
+- A retired model leaves only a small record in memory, however many messages and links it had.
 
 Long random runs also compare the package with a plain coordinator that uses classic null messages. They use small times, times up to `max_time`, and huge lookaheads. Those that mix tiny and huge ones use a plain search for the promises instead, since null messages would take years.
