@@ -181,7 +181,7 @@ pub fn Coordinator.connect(edit self, sender: Str, receiver: Str) fails Refusal 
     fail :sender_behind(LateLink { sender, receiver, promise, needed })
   }
 
-  @timeline.link(from, to)
+  @timeline.link(from, to, delay: 0)
 }
 
 // Takes a model out, whether it's running or waiting, so that nobody waits for it any more. What it
@@ -258,9 +258,11 @@ pub fn Coordinator.next_grant(edit self) -> Grant<T>? {
       or every clock in @timeline.clocks { clock.phase is :retired }
   }
 
-  // Every input has promised a later time.
+  // Every link into the model has promised a later time.
   claim if result is some(grant) {
-    every input in @clock_of(grant.model).inputs { @timeline.promises[input] > grant.time }
+    every input, delay in @clock_of(grant.model).inputs {
+      @timeline.promises[input] + delay > grant.time
+    }
   }
 
   // It delivers exactly the messages that are due, and keeps the rest.
@@ -348,7 +350,7 @@ pub fn Coordinator.request_next_event(edit self, model: Str, until: Int) fails R
   @timeline.request(id, :awaiting_event, min(until, @inboxes[id].earliest_time() else until))
 }
 
-// Says what a model is doing. A wait names the input that has promised least.
+// Says what a model is doing. A wait names the input whose link has promised least.
 pub fn Coordinator.status(self, model: Str) -> Status fails Refusal {
   claim succeeds == @ids.has(model)
   claim if succeeds {
@@ -361,14 +363,14 @@ pub fn Coordinator.status(self, model: Str) -> Status fails Refusal {
     }
   }
 
-  // The neighbor that's blamed is an input whose promise really stands in the way.
+  // The neighbor that's blamed is an input whose link's promise really stands in the way.
   claim if succeeds and result is :waiting(wait) {
-    @clock_of(model).inputs.has(@ids[wait.neighbor])
-      and wait.promise == @promise(wait.neighbor)
+    @clock_of(model).inputs.get(@ids[wait.neighbor]) is some(its_delay)
+      and wait.promise == @promise(wait.neighbor) + its_delay
       and wait.promise <= wait.time
       and @is_live(wait.neighbor)
-      and every input in @clock_of(model).inputs {
-        (wait.promise, @ids[wait.neighbor]) <= (@timeline.promises[input], input)
+      and every input, delay in @clock_of(model).inputs {
+        (wait.promise, @ids[wait.neighbor]) <= (@timeline.promises[input] + delay, input)
       }
   }
 
@@ -379,8 +381,8 @@ pub fn Coordinator.status(self, model: Str) -> Status fails Refusal {
     :retired => :retired
     :awaiting_step | :awaiting_event => {
       if @timeline.clocks[id].is_ready(@timeline.promises) { return :ready(time) }
-      slowest = @timeline.slowest_input(id) else never  // With no inputs, it would be ready.
-      :waiting(Wait { time, neighbor: @names[slowest], promise: @timeline.promises[slowest] })
+      (promise, slowest) = @timeline.slowest_link(id) else never  // With none, it would be ready.
+      :waiting(Wait { time, neighbor: @names[slowest], promise })
     }
   }
 }
@@ -400,8 +402,9 @@ pub fn Coordinator.promise(self, model: Str) -> Int fails Refusal {
       :retired => result == end_of_time
       :running | :awaiting_step => wake == clock.time
       :awaiting_event => wake <= clock.time
-        and (every input in clock.inputs { wake <= @timeline.promises[input] })
-        and (wake == clock.time or any input in clock.inputs { wake == @timeline.promises[input] })
+        and (every input, delay in clock.inputs { wake <= @timeline.promises[input] + delay })
+        and (wake == clock.time
+          or any input, delay in clock.inputs { wake == @timeline.promises[input] + delay })
     }
   }
 

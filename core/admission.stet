@@ -65,7 +65,7 @@ fn Coordinator.link_inputs(edit self, models: [Model]) {
 
   proved require every group: List<Id> { not is_declared_knot(models, first, group) }
   proved require every to in 0..first {
-    every from in @timeline.clocks[to].inputs { from < first }
+    every from, _ in @timeline.clocks[to].inputs { from < first }
   }
 
   claim every model in models { @is_newcomer(model) and @has_declared_inputs(model) }

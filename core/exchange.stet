@@ -2,9 +2,9 @@
 //
 // A model that awaits its next event may be woken by any input, so its promise depends on theirs,
 // which may depend on its own. Raising them in turn, as null messages do, would creep around a loop
-// by one lookahead at a time. Instead, each promise that's affected starts as high as it could be,
-// and is lowered to fit its inputs, as in a search for shortest paths. The work then doesn't depend
-// on how far away the next event is.
+// by one lookahead or delay at a time. Instead, each promise that's affected starts as high as it
+// could be, and is lowered to fit its inputs, as in a search for shortest paths. The work then
+// doesn't depend on how far away the next event is.
 
 import ./model_clock { Id, ModelClock, links_agree }
 import ./ticks { end_of_time }
@@ -15,14 +15,17 @@ pub spec fn are_justified(clocks: [ModelClock], promises: [Int]) -> Bool {
     and links_agree(clocks)
     and (every id in 0..clocks.size { 0 <= promises[id] <= clocks[id].own_promise() })
     and every id in 0..clocks.size {
-      every input in clocks[id].inputs { promises[id] <= clocks[id].promise_given(promises[input]) }
+      every input, delay in clocks[id].inputs {
+        promises[id] <= clocks[id].promise_given(promises[input], delay)
+      }
     }
 }
 
 // A model promises all that it can: only its own time or an input's promise holds it down.
 pub spec fn is_tight(clocks: [ModelClock], promises: [Int], id: Int) -> Bool {
-  promises[id] >= clocks[id].own_promise()
-    or any input in clocks[id].inputs { promises[id] >= clocks[id].promise_given(promises[input]) }
+  promises[id] >= clocks[id].own_promise() or any input, delay in clocks[id].inputs {
+    promises[id] >= clocks[id].promise_given(promises[input], delay)
+  }
 }
 
 pub spec fn are_tight(clocks: [ModelClock], promises: [Int]) -> Bool {
@@ -77,14 +80,17 @@ fn raise_dependents(clocks: [ModelClock], edit promises: List<Int>, moved: Id) -
     promises[id] = clocks[id].own_promise()
     raised.push(id)
     listeners = clocks[id].listeners
-    for listener in listeners {
+    for listener, delay in listeners {
       invariant every other in 0..clocks.size {
         is_tight(clocks, promises, other)
           or pending.has(other)
-          or (_rest.has(other) and promises[other] == clocks[other].promise_given(previous))
+          or (_rest.has(other)
+            and promises[other] == clocks[other].promise_given(previous, listeners[other]))
       }
 
-      if promises[listener] == clocks[listener].promise_given(previous) { pending.push(listener) }
+      if promises[listener] == clocks[listener].promise_given(previous, delay) {
+        pending.push(listener)
+      }
     }
   }
 
@@ -112,8 +118,8 @@ fn lower_to_inputs(
     }
 
     invariant every done in raised[..at] {
-      done < clocks.size and every input in clocks[done].inputs {
-        raised.has(input) or promises[done] <= clocks[done].promise_given(before[input])
+      done < clocks.size and every input, delay in clocks[done].inputs {
+        raised.has(input) or promises[done] <= clocks[done].promise_given(before[input], delay)
       }
     }
 
@@ -123,14 +129,17 @@ fn lower_to_inputs(
 
 // The most that a model can promise, given all of its inputs' promises.
 fn allowed_promise(clock: ModelClock, promises: [Int]) -> Int {
-  proved require every input in clock.inputs { input < promises.size }
-  claim every input in clock.inputs { result <= clock.promise_given(promises[input]) }
+  proved require every input, _ in clock.inputs { input < promises.size }
+  claim every input, delay in clock.inputs { result <= clock.promise_given(promises[input], delay) }
   claim result == clock.own_promise()
-    or any input in clock.inputs { result == clock.promise_given(promises[input]) }
+    or any input, delay in clock.inputs { result == clock.promise_given(promises[input], delay) }
 
   var allowed = clock.own_promise()
   if clock.phase is not :awaiting_event { return allowed }
-  for input in clock.inputs { allowed = min(allowed, clock.promise_given(promises[input])) }
+  for input, delay in clock.inputs {
+    allowed = min(allowed, clock.promise_given(promises[input], delay))
+  }
+
   allowed
 }
 
@@ -162,7 +171,7 @@ fn lower_listeners(
     spec total = promises.sum()
     spec queued = unsent.size
     listeners = clocks[sender].listeners
-    for listener in listeners {
+    for listener, delay in listeners {
       invariant promises.sum() < total or (promises.sum() == total and unsent.size == queued)
       invariant are_in_bounds(clocks, before, promises) and promises[sender] == promise
       invariant are_tight(clocks, promises)
@@ -171,11 +180,11 @@ fn lower_listeners(
         id == sender or is_heeded(clocks, promises, id) or unsent.items().has((promises[id], id))
       }
 
-      invariant every done in listeners {
-        _rest.has(done) or promises[done] <= clocks[done].promise_given(promise)
+      invariant every done, its_delay in listeners {
+        _rest.has(done) or promises[done] <= clocks[done].promise_given(promise, its_delay)
       }
 
-      limit = clocks[listener].promise_given(promise)
+      limit = clocks[listener].promise_given(promise, delay)
       if limit < promises[listener] {
         promises[listener] = limit
         unsent.push((limit, listener), is_lower)
@@ -195,8 +204,8 @@ spec fn are_in_bounds(clocks: [ModelClock], before: [Int], promises: [Int]) -> B
 
 // None of a sender's listeners promises more than the sender's promise allows.
 spec fn is_heeded(clocks: [ModelClock], promises: [Int], sender: Int) -> Bool {
-  every listener in clocks[sender].listeners {
-    promises[listener] <= clocks[listener].promise_given(promises[sender])
+  every listener, delay in clocks[sender].listeners {
+    promises[listener] <= clocks[listener].promise_given(promises[sender], delay)
   }
 }
 

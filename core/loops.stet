@@ -131,7 +131,7 @@ fn wiring_downstream(clocks: [ModelClock], start: Id) -> Wiring {
   proved require links_agree(clocks) and start < clocks.size and clocks[start].lookahead == 0
   claim result.has(start) and is_instant_part(clocks, result)
   claim every id, _ in result {
-    every listener in clocks[id].listeners {
+    every listener, _ in clocks[id].listeners {
       clocks[listener].lookahead > 0 or result.has(listener)
     }
   }
@@ -141,7 +141,7 @@ fn wiring_downstream(clocks: [ModelClock], start: Id) -> Wiring {
     invariant is_instant_part(clocks, wiring) and (wiring.has(start) or pending.has(start))
     invariant every next in pending { next < clocks.size and clocks[next].lookahead == 0 }
     invariant every done, _ in wiring {
-      every next in clocks[done].listeners {
+      every next, _ in clocks[done].listeners {
         clocks[next].lookahead > 0 or wiring.has(next) or pending.has(next)
       }
     }
@@ -154,10 +154,10 @@ fn wiring_downstream(clocks: [ModelClock], start: Id) -> Wiring {
     proof pigeonhole_in_range(wiring.keys(), key => key, 0, clocks.size)
     spec before = pending
     listeners = clocks[id].listeners
-    for listener in listeners {
+    for listener, _ in listeners {
       invariant every next in pending { next < clocks.size and clocks[next].lookahead == 0 }
       invariant every next in before { pending.has(next) }
-      invariant every next in listeners {
+      invariant every next, _ in listeners {
         clocks[next].lookahead > 0 or _rest.has(next) or pending.has(next)
       }
 

@@ -1,6 +1,6 @@
 // Where one model stands in simulated time, and whom it's coupled to.
 
-import ./ticks { Lookahead, Time, end_of_time }
+import ./ticks { Delay, Lookahead, Time, end_of_time }
 
 // Models are numbered in the order that they were admitted.
 pub type Id = Size
@@ -15,19 +15,26 @@ pub data ModelClock {
   // message brings forward if it awaits an event.
   time: Time,
   granted: Time? = none,
-  inputs: Set<Id> = Set(),
-  // The models that have this one as an input.
-  listeners: Set<Id> = Set(),
+  // The models that may send to this one, each with its link's delay.
+  inputs: Map<Id, Delay> = Map(),
+  // The models that have this one as an input. The delays are repeated here to save a lookup.
+  listeners: Map<Id, Delay> = Map(),
 }
 
 pub fn ModelClock.is_waiting(self) -> Bool { @phase is :awaiting_step | :awaiting_event }
 
-// Whether it's waiting for a time that all of its inputs have promised to stay clear of.
+// Whether it's waiting for a time that all the links into it have promised to stay clear of.
 pub fn ModelClock.is_ready(self, promises: [Int]) -> Bool {
-  proved require every input in @inputs { input < promises.size }
+  proved require every input, _ in @inputs { input < promises.size }
   claim result == @can_advance(promises)
 
-  @is_waiting() and @inputs.all(input => promises[input] > @time)
+  @is_waiting() and @inputs.all((input, delay) => @is_cleared_by(promises[input], delay))
+}
+
+// Whether a link has promised a time after the model's own. This and `promise_given` take the delay
+// from that time, which can't overflow, and is faster than `link_promise`.
+pub fn ModelClock.is_cleared_by(self, input_promise: Int, delay: Delay) -> Bool {
+  input_promise > @time - delay
 }
 
 // What the model can promise going by its own time.
@@ -35,27 +42,31 @@ pub fn ModelClock.own_promise(self) -> Int {
   if @phase is :retired { end_of_time } else { @time + @lookahead }
 }
 
-// The most that the model can promise, given one input's promise. During a fixed step its inputs
-// don't matter, since it gets their messages only at the step's end.
-pub fn ModelClock.promise_given(self, input_promise: Int) -> Int {
-  if @phase is :awaiting_event { min(@time, input_promise) + @lookahead } else { @own_promise() }
+// The most that the model can promise, given one input's promise and that link's delay. During a
+// fixed step its inputs don't matter, since it gets their messages only at the step's end.
+pub fn ModelClock.promise_given(self, input_promise: Int, delay: Delay) -> Int {
+  if @phase is not :awaiting_event { return @own_promise() }
+  min(@time - delay, input_promise) + delay + @lookahead
 }
 
-// Each link joins two of these models, and is recorded at both ends.
+// Each link joins two of these models, and is recorded at both ends with the same delay.
 pub spec fn links_agree(clocks: [ModelClock]) -> Bool {
   (every id in 0..clocks.size {
-    every input in clocks[id].inputs { input < clocks.size and clocks[input].listeners.has(id) }
+    every input, delay in clocks[id].inputs {
+      input < clocks.size and clocks[input].listeners.get(id) == delay
+    }
   })
     and every id in 0..clocks.size {
-      every listener in clocks[id].listeners {
-        listener < clocks.size and clocks[listener].inputs.has(id)
+      every listener, delay in clocks[id].listeners {
+        listener < clocks.size and clocks[listener].inputs.get(id) == delay
       }
     }
 }
 
 // Whether it has asked for a time that's safe to grant.
 pub spec fn ModelClock.can_advance(self, promises: [Int]) -> Bool {
-  @phase is :awaiting_step | :awaiting_event and every input in @inputs { promises[input] > @time }
+  @phase is :awaiting_step | :awaiting_event
+    and every input, delay in @inputs { promises[input] + delay > @time }
 }
 
 // Whether a time is later than any that the model has been granted.

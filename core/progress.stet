@@ -1,15 +1,16 @@
 // Why the models are never all stuck. There's only proof here, and none of it runs.
 //
-// A model that has to wait has an input whose promise is at least its lookahead behind its own. So
-// following the waits leads to ever lower promises, except through models with no lookahead, and
-// those form no loop. It has to end at a model that can act.
+// A model that has to wait has an input whose promise is behind its own by at least its lookahead
+// plus the link's delay. So following the waits leads to ever lower promises, except where both are
+// zero, and those links form no loop. It has to end at a model that can act.
 
 import ./exchange { are_justified, are_tight }
 import ./loops { have_no_instant_knot, is_instant_knot }
 import ./model_clock { Id, ModelClock }
 
 pub spec fn is_behind(clocks: [ModelClock], promises: [Int], input: Id, id: Id) -> Bool {
-  clocks[id].inputs.has(input) and promises[input] + clocks[id].lookahead <= promises[id]
+  clocks[id].inputs.get(input) is some(delay)
+    and promises[input] + delay + clocks[id].lookahead <= promises[id]
 }
 
 // Each model in the group has an input in the group that's behind it.
@@ -24,10 +25,10 @@ pub proof fn is_no_deadlock(clocks: [ModelClock], promises: [Int], group: List<I
   claim not is_deadlock(clocks, promises, group)
 
   if is_deadlock(clocks, promises, group) and group.min_by(id => promises[id]) is some(lowest) {
-    // Those that have promised least would be a knot with no lookahead.
+    // Those that have promised least would be a knot with no lookahead or delay.
     least = group.filter(id => promises[id] == promises[lowest])
     prove every id in least {
-      clocks[id].lookahead == 0 and any input in least { clocks[id].inputs.has(input) }
+      clocks[id].lookahead == 0 and any input in least { clocks[id].inputs.get(input) == 0 }
     }
 
     // That contradicts what was required.
@@ -50,9 +51,9 @@ pub proof fn somebody_can_act(clocks: List<ModelClock>, promises: [Int]) {
     prove every id in live {
       any input in live { is_behind(clocks, promises, input, id) }
     } by {
-      prove any input in clocks[id].inputs { promises[input] <= clocks[id].time }
-      prove any input in clocks[id].inputs {
-        promises[input] <= clocks[id].time and is_behind(clocks, promises, input, id)
+      prove any input, delay in clocks[id].inputs { promises[input] + delay <= clocks[id].time }
+      prove any input, delay in clocks[id].inputs {
+        promises[input] + delay <= clocks[id].time and is_behind(clocks, promises, input, id)
       }
     }
 

@@ -9,3 +9,12 @@ pub const end_of_time = 2 * max_time + 1
 
 pub type Time = Int where 0 <= it <= max_time
 pub type Lookahead = Int where 0 <= it <= max_time
+pub type Delay = Int where 0 <= it <= max_time
+
+// What a link promises, given its sender's promise. The plain sum may not fit in an Int, so it
+// stops at `end_of_time`, which is past every time that can be granted.
+pub fn link_promise(sender_promise: Int, delay: Delay) -> Int {
+  claim result == min(sender_promise + delay, end_of_time)
+
+  min(sender_promise, end_of_time - delay) + delay
+}

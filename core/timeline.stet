@@ -4,7 +4,7 @@
 import sorted { SortedMap }
 import ./exchange { are_justified, are_tight, exchange_promises, is_tight }
 import ./model_clock { Id, ModelClock, Phase, have_same_times }
-import ./ticks { Lookahead, Time }
+import ./ticks { Delay, Lookahead, Time, link_promise }
 
 // It's used as a set. A SortedSet would do the same, but nothing can be proved about one.
 type ReadyQueue = SortedMap<(Time, Id), ()>
@@ -20,9 +20,9 @@ pub type Timeline {
   // Every grant that's safe is in the queue.
   claim is_queue_for(@clocks, @ready)
   claim every id in 0..@clocks.size { is_queued_if_ready(@clocks, @promises, @ready, id) }
-  // Every input has promised a time after the model's last grant.
+  // Every link has promised a time after its receiver's last grant.
   claim every clock in @clocks {
-    every input in clock.inputs { clock.is_ahead(@promises[input]) }
+    every input, delay in clock.inputs { clock.is_ahead(@promises[input] + delay) }
   }
   // A running model is at its last grant, and no model is behind it.
   claim every clock in @clocks {
@@ -46,13 +46,14 @@ pub fn Timeline.add(edit self, lookahead: Lookahead, start: Time) {
   @clocks.push(clock)
 }
 
-pub fn Timeline.link(edit self, sender: Id, receiver: Id) {
+pub fn Timeline.link(edit self, sender: Id, receiver: Id, delay: Delay) {
   proved require sender < @clocks.size and receiver < @clocks.size
-  proved require @promises[sender] >= @earliest_input(receiver)
+  proved require if @clocks[receiver].inputs.get(sender) is some(existing) { existing == delay }
+  proved require @promises[sender] + delay >= @earliest_input(receiver)
 
-  prove @clocks[receiver].is_ahead(@promises[sender])
-  @clocks[receiver].inputs.add(sender)
-  @clocks[sender].listeners.add(receiver)
+  prove @clocks[receiver].is_ahead(@promises[sender] + delay)
+  @clocks[receiver].inputs[sender] = delay
+  @clocks[sender].listeners[receiver] = delay
 }
 
 pub fn Timeline.link_all(edit self, senders: [Id], receiver: Id) {
@@ -68,7 +69,7 @@ pub fn Timeline.link_all(edit self, senders: [Id], receiver: Id) {
       == ((old @clocks)[receiver].inputs.has(from) or senders.has(from))
   }
 
-  for sender in senders { @link(sender, receiver) }
+  for sender in senders { @link(sender, receiver, delay: 0) }
 }
 
 pub fn Timeline.retire(edit self, id: Id) {
@@ -77,7 +78,8 @@ pub fn Timeline.retire(edit self, id: Id) {
   claim every other, clock in old @clocks { other == id or @clocks[other].has_same_times(clock) }
   claim every to, clock in old @clocks {
     every from: Id {
-      @clocks[to].inputs.has(from) == (clock.inputs.has(from) and from != id and to != id)
+      @clocks[to].inputs.get(from)
+        == if from == id or to == id { none } else { clock.inputs.get(from) }
     }
   }
 
@@ -86,7 +88,7 @@ pub fn Timeline.retire(edit self, id: Id) {
   @unlink_inputs(id)
   @unlink_listeners(id)
 
-  // The clock is kept for the rest of the run, and an emptied Set still holds its memory.
+  // The clock is kept for the rest of the run, and an emptied Map still holds its memory.
   @clocks[id].inputs.shrink_to_fit()
   @clocks[id].listeners.shrink_to_fit()
 }
@@ -96,7 +98,7 @@ fn Timeline.unlink_inputs(edit self, id: Id) {
   claim have_same_times(@clocks, old @clocks) and identical(@promises, old @promises)
   claim every to, clock in old @clocks {
     every from: Id {
-      @clocks[to].inputs.has(from) == (clock.inputs.has(from) and to != id)
+      @clocks[to].inputs.get(from) == if to == id { none } else { clock.inputs.get(from) }
     }
   }
 
@@ -105,8 +107,8 @@ fn Timeline.unlink_inputs(edit self, id: Id) {
     invariant have_same_times(@clocks, old @clocks)
     invariant every to, clock in old @clocks {
       every from: Id {
-        @clocks[to].inputs.has(from)
-          == (clock.inputs.has(from) and not (to == id and inputs[..at].has(from)))
+        @clocks[to].inputs.get(from)
+          == if to == id and inputs[..at].has(from) { none } else { clock.inputs.get(from) }
       }
     }
 
@@ -119,7 +121,7 @@ fn Timeline.unlink_listeners(edit self, id: Id) {
   claim have_same_times(@clocks, old @clocks) and identical(@promises, old @promises)
   claim every to, clock in old @clocks {
     every from: Id {
-      @clocks[to].inputs.has(from) == (clock.inputs.has(from) and from != id)
+      @clocks[to].inputs.get(from) == if from == id { none } else { clock.inputs.get(from) }
     }
   }
 
@@ -128,8 +130,8 @@ fn Timeline.unlink_listeners(edit self, id: Id) {
     invariant have_same_times(@clocks, old @clocks)
     invariant every to, clock in old @clocks {
       every from: Id {
-        @clocks[to].inputs.has(from)
-          == (clock.inputs.has(from) and not (from == id and listeners[..at].has(to)))
+        @clocks[to].inputs.get(from)
+          == if from == id and listeners[..at].has(to) { none } else { clock.inputs.get(from) }
       }
     }
 
@@ -156,7 +158,8 @@ pub fn Timeline.request(edit self, id: Id, phase: Phase, time: Time) {
 
 // Notes that a message has been sent, which may be its receiver's next event.
 pub fn Timeline.note_message(edit self, sender: Id, receiver: Id, time: Time) {
-  proved require @clocks[receiver].inputs.has(sender) and time >= @promises[sender]
+  proved require @clocks[receiver].inputs.get(sender) is some(delay)
+    and time >= @promises[sender] + delay
 
   edit clock = @clocks[receiver]
   if clock.phase is :awaiting_event { clock.time = min(clock.time, time) }
@@ -200,7 +203,7 @@ pub fn Timeline.grant_next(edit self) -> Id? {
   none
 }
 
-// The least that a new input of a model has to promise. An earlier message could land in the
+// The least that a new link into a model has to promise. An earlier message could land in the
 // model's past, or wake it soon enough to break its own promise.
 pub fn Timeline.earliest_input(self, id: Id) -> Int {
   proved require id < @clocks.size
@@ -211,11 +214,12 @@ pub fn Timeline.earliest_input(self, id: Id) -> Int {
   max(after_grant, @promises[id] - clock.lookahead)
 }
 
-// The input that has promised least. Of several that tie, it's the one that was admitted first.
-pub fn Timeline.slowest_input(self, id: Id) -> Id? {
+// The least that a link into the model has promised, and that link's sender. Of several that tie,
+// it's the one that was admitted first.
+pub fn Timeline.slowest_link(self, id: Id) -> (Int, Id)? {
   proved require id < @clocks.size
 
-  @clocks[id].inputs.keys().min_by(input => (@promises[input], input))
+  @clocks[id].inputs.map((input, delay) => (link_promise(@promises[input], delay), input)).min()
 }
 
 // Raises a model's promise as far as its clock now allows, and queues the grants that this frees.
@@ -246,19 +250,21 @@ fn announce(clocks: [ModelClock], edit promises: List<Int>, edit ready: ReadyQue
   queue_if_ready(clocks, promises, edit ready, moved)
 }
 
-// The listeners whose own times these senders' promises are past. A model may have thousands of
-// inputs whose promises all rise, and is returned only once.
+// The listeners whose own times these senders' links have promised past. A model may have thousands
+// of inputs whose promises all rise, and is returned only once.
 fn listeners_passed(clocks: [ModelClock], promises: [Int], senders: [Id]) -> Set<Id> {
   proved require are_justified(clocks, promises) and every id in senders { id < clocks.size }
   claim every id in result { id < clocks.size }
   claim every sender in senders {
-    every id in clocks[sender].listeners { promises[sender] <= clocks[id].time or result.has(id) }
+    every id, delay in clocks[sender].listeners {
+      promises[sender] + delay <= clocks[id].time or result.has(id)
+    }
   }
 
   var passed = Set<Id>()
   for sender in senders {
-    for listener in clocks[sender].listeners {
-      if promises[sender] > clocks[listener].time { passed.add(listener) }
+    for listener, delay in clocks[sender].listeners {
+      if clocks[listener].is_cleared_by(promises[sender], delay) { passed.add(listener) }
     }
   }
 
