@@ -1,5 +1,6 @@
 // Coordinates simulators that can't rewind. Each model promises that it will send nothing before
-// some time, and a model is granted a time only when all of its inputs have promised a later one.
+// some time, and each of its links adds its own delay to that. A model is granted a time only when
+// every link into it has promised a later one.
 //
 // A model takes a grant, sends its messages, and asks for its next time. The Coordinator never runs
 // a model and never blocks, so any number of models can be working on their grants at once.
@@ -17,7 +18,7 @@ import ./core/loops { Wiring, find_loop, find_loop_through, have_no_instant_knot
 import ./core/model_clock { Id, ModelClock }
 import ./core/progress
 import ./core/refusal
-import ./core/ticks
+import ./core/ticks { link_promise }
 import ./core/timeline { Timeline }
 
 pub const max_time = ticks.max_time
@@ -25,9 +26,11 @@ pub const end_of_time = ticks.end_of_time
 
 pub type Time = ticks.Time
 pub type Lookahead = ticks.Lookahead
+pub type Delay = ticks.Delay
 pub type Message<T: Owned> = inbox.Message<T>
 pub type Refusal = refusal.Refusal
 pub type BackwardRequest = refusal.BackwardRequest
+pub type DelayConflict = refusal.DelayConflict
 pub type EarlySend = refusal.EarlySend
 pub type LateLink = refusal.LateLink
 pub type Link = refusal.Link
@@ -62,7 +65,7 @@ pub type Coordinator<T: Owned> {
   claim @names.size == @inboxes.size and @names.size == @timeline.clocks.size
   claim every name, id in @ids { id < @names.size and @names[id] == name }
   claim every id, name in @names { @ids.get(name) == id }
-  // No loop has zero total lookahead. The lemma `every_loop_has_lookahead` spells that out.
+  // No loop has a total of zero. The lemma `every_loop_has_lookahead` spells that out.
   claim have_no_instant_knot(@timeline.clocks)
   // No message that's on its way is in its receiver's past.
   claim every id, clock in @timeline.clocks {
@@ -150,38 +153,49 @@ pub fn Coordinator.admit(edit self, models: [Model]) fails Refusal {
   @link_inputs(models)
 }
 
-// Makes the sender an input of the receiver. The sender has to have promised the receiver's
-// `earliest_input`, so start it there. If it starts sooner, it may never catch up.
-pub fn Coordinator.connect(edit self, sender: Str, receiver: Str) fails Refusal {
-  // A sender that has promised enough is refused only for a loop that the link would really close.
-  claim if succeeds { (old self).may_connect(sender, receiver) }
-  claim if (old self).may_connect(sender, receiver) { succeeds or fails :zero_lookahead_loop(_) }
-  claim if fails :zero_lookahead_loop(names) { @is_loop_with_link(sender, receiver, names) }
+// Makes the sender an input of the receiver. The sender's promise plus the delay has to reach the
+// receiver's `earliest_input`, so start it there. If it starts sooner, it may never catch up. A
+// link that's already there can be repeated only with the same delay.
+pub fn Coordinator.connect(edit self, sender: Str, receiver: Str, delay: Delay = 0) fails Refusal {
+  // A link that promises enough is refused only for a loop that it would really close.
+  claim if succeeds { (old self).may_connect(sender, receiver, delay) }
+  claim if (old self).may_connect(sender, receiver, delay) {
+    succeeds or fails :zero_lookahead_loop(_)
+  }
+
+  claim if fails :zero_lookahead_loop(names) {
+    delay == 0 and @is_loop_with_link(sender, receiver, names)
+  }
+
   claim if fails { identical(self, old self) }
 
-  // It adds that one input, and no other.
+  // It adds that one link, and changes no other.
   claim if succeeds {
     every to in 0..@names.size {
       every from: Id {
-        @has_link(from, to)
-          == ((old self).has_link(from, to) or (from == @ids[sender] and to == @ids[receiver]))
+        is_this_link = from == @ids[sender] and to == @ids[receiver]
+        @delay_of(from, to) == if is_this_link { delay } else { (old self).delay_of(from, to) }
       }
     }
   }
 
   from = @live_id(sender)
   to = @live_id(receiver)
-  if find_loop_through(@timeline.clocks, from, to) is some(ids) {
+  if @timeline.clocks[to].inputs.get(from) is some(first) and first != delay {
+    fail :conflicting_delays(DelayConflict { sender, receiver, first, second: delay })
+  }
+
+  if delay == 0 and find_loop_through(@timeline.clocks, from, to) is some(ids) {
     fail :zero_lookahead_loop(ids.map(id => @names[id]))
   }
 
-  promise = @timeline.promises[from]
+  promise = link_promise(@timeline.promises[from], delay)
   needed = @timeline.earliest_input(to)
   if promise < needed {
     fail :sender_behind(LateLink { sender, receiver, promise, needed })
   }
 
-  @timeline.link(from, to, delay: 0)
+  @timeline.link(from, to, delay)
 }
 
 // Takes a model out, whether it's running or waiting, so that nobody waits for it any more. What it
@@ -197,8 +211,8 @@ pub fn Coordinator.retire(edit self, model: Str) -> List<Message<T>> fails Refus
   claim if succeeds {
     every to in 0..@names.size {
       every from: Id {
-        @has_link(from, to)
-          == ((old self).has_link(from, to) and from != @ids[model] and to != @ids[model])
+        is_its_link = from == @ids[model] or to == @ids[model]
+        @delay_of(from, to) == if is_its_link { none } else { (old self).delay_of(from, to) }
       }
     }
   }
@@ -282,15 +296,17 @@ pub fn Coordinator.next_grant(edit self) -> Grant<T>? {
   Grant { model: @names[id], time, messages: @inboxes[id].take_through(time) }
 }
 
-// Sends a message from a running model. Its time has to be at least the sender's last grant plus
-// its lookahead.
+// Sends a message from a running model. Its time has to be at least the sender's last grant, plus
+// its lookahead, plus the link's delay.
 pub fn Coordinator.send(edit self, sender: Str, receiver: Str, time: Int, take payload: T)
     fails Refusal {
   claim succeeds == (old self).may_send(sender, receiver, time)
   claim if fails { identical(self, old self) }
 
-  // No accepted message breaks its sender's promise.
-  claim if succeeds { time >= (old self).promise(sender) }
+  // No accepted message breaks its link's promise.
+  claim if succeeds {
+    time >= (old self).promise(sender) + (old self).delay(sender, receiver)
+  }
 
   claim if succeeds {
     is_permutation(
@@ -310,8 +326,8 @@ pub fn Coordinator.send(edit self, sender: Str, receiver: Str, time: Int, take p
 
   from = @running_id(sender)
   to = @live_id(receiver)
-  if not @timeline.clocks[to].inputs.has(from) { fail :not_an_input(Link { sender, receiver }) }
-  earliest = @timeline.clocks[from].own_promise()
+  delay = @timeline.clocks[to].inputs.get(from) else fail :not_an_input(Link { sender, receiver })
+  earliest = link_promise(@timeline.clocks[from].own_promise(), delay)
   if time < earliest { fail :breaks_lookahead(EarlySend { sender, time, earliest }) }
   if time > max_time { fail :past_max_time(time) }
 
@@ -387,8 +403,8 @@ pub fn Coordinator.status(self, model: Str) -> Status fails Refusal {
   }
 }
 
-// The earliest time that a message which the model has yet to send can have. Once it has retired,
-// that's `end_of_time`.
+// The earliest time that a message which the model has yet to send can have, before its link's
+// delay is added. Once it has retired, that's `end_of_time`.
 pub fn Coordinator.promise(self, model: Str) -> Int fails Refusal {
   claim succeeds == @ids.has(model)
   claim if succeeds { result == @timeline.promises[@ids[model]] }
@@ -411,9 +427,9 @@ pub fn Coordinator.promise(self, model: Str) -> Int fails Refusal {
   @timeline.promises[@id_of(model)]
 }
 
-// The least that a sender has to have promised to be connected to this model now, and so a good
-// start for a newcomer. It's refused once the model has been granted `max_time`, since no message
-// can reach it after that.
+// The least that a new link into this model has to promise now, and so a good start for a newcomer.
+// It's refused once the model has been granted `max_time`, since no message can reach it after
+// that.
 pub fn Coordinator.earliest_input(self, model: Str) -> Time fails Refusal {
   claim succeeds == (@is_live(model) and @clock_of(model).granted != max_time)
   claim if succeeds {
@@ -441,6 +457,17 @@ pub fn Coordinator.listeners(self, model: Str) -> List<Text> fails Refusal {
   prove every at, id in ids { names[at] == @names[id] }
   prove every id in ids { names.has(@names[id]) }
   names
+}
+
+// The delay of the link from the sender to the receiver.
+pub fn Coordinator.delay(self, sender: Str, receiver: Str) -> Delay fails Refusal {
+  claim succeeds
+    == (@is_live(sender) and @is_live(receiver) and @has_link(@ids[sender], @ids[receiver]))
+  claim if succeeds { @delay_of(@ids[sender], @ids[receiver]) == result }
+
+  from = @live_id(sender)
+  to = @live_id(receiver)
+  @timeline.clocks[to].inputs.get(from) else fail :not_an_input(Link { sender, receiver })
 }
 
 fn Coordinator.id_of(self, model: Str) -> Id fails Refusal {
@@ -483,6 +510,11 @@ spec fn Coordinator.is_live(self, model: Str) -> Bool {
 
 spec fn Coordinator.has_link(self, from: Id, to: Id) -> Bool {
   @timeline.clocks[to].inputs.has(from)
+}
+
+// It's none if there's no such link.
+spec fn Coordinator.delay_of(self, from: Id, to: Id) -> Delay? {
+  @timeline.clocks[to].inputs.get(from)
 }
 
 spec fn Coordinator.has_declared_inputs(self, model: Model) -> Bool {
@@ -571,15 +603,16 @@ spec fn Coordinator.may_send(self, sender: Str, receiver: Str, time: Int) -> Boo
   (from, to) = (@clock_of(sender), @clock_of(receiver))
   from.phase is :running
     and to.phase is not :retired
-    and to.inputs.has(@ids[sender])
+    and to.inputs.get(@ids[sender]) is some(delay)
     and from.granted is some(granted)
-    and granted + from.lookahead <= time <= max_time
+    and granted + from.lookahead + delay <= time <= max_time
 }
 
-spec fn Coordinator.may_connect(self, sender: Str, receiver: Str) -> Bool {
+spec fn Coordinator.may_connect(self, sender: Str, receiver: Str, delay: Delay) -> Bool {
   @is_live(sender)
     and @is_live(receiver)
-    and @is_enough_for(receiver, @timeline.promises[@ids[sender]])
+    and (if @delay_of(@ids[sender], @ids[receiver]) is some(existing) { existing == delay })
+    and @is_enough_for(receiver, @timeline.promises[@ids[sender]] + delay)
 }
 
 // A message for the time of this promise would be after the model's last grant, and couldn't wake
@@ -592,14 +625,14 @@ spec fn Coordinator.is_enough_for(self, model: Str, promise: Int) -> Bool {
       or promise + clock.lookahead >= @timeline.promises[@ids[model]])
 }
 
-// Each of the named models has no lookahead, and has the one before it as an input, or would have
-// once the sender fed the receiver.
+// Each of the named models has no lookahead, and has the one before it as an input with no delay,
+// or would have once the sender fed the receiver.
 spec fn Coordinator.is_loop_with_link(self, sender: Str, receiver: Str, names: [Text]) -> Bool {
   names.size > 0
     and (every name in names { @ids.has(name) and @clock_of(name).lookahead == 0 })
     and every i, name in names {
       input = name_before(names, i)
-      @has_link(@ids[input], @ids[name]) or (input == sender and name == receiver)
+      @delay_of(@ids[input], @ids[name]) == 0 or (input == sender and name == receiver)
     }
 }
 
@@ -610,14 +643,17 @@ spec fn Coordinator.may_request(self, model: Str, time: Int) -> Bool {
     and granted <= time <= max_time
 }
 
-// However a Coordinator was set up or changed, each loop in it has some lookahead.
+// However a Coordinator was set up or changed, each loop in it has some lookahead or some delay.
 pub proof fn every_loop_has_lookahead(coordinator: Coordinator<Int>, names: List<Text>) {
   require names.size > 0, every name in names { coordinator.ids.has(name) }
   require every i, name in names {
     coordinator.has_link(coordinator.ids[name_before(names, i)], coordinator.ids[name])
   }
 
-  claim any name in names { coordinator.clock_of(name).lookahead > 0 }
+  claim any i, name in names {
+    coordinator.clock_of(name).lookahead > 0
+      or coordinator.clock_of(name).inputs[coordinator.ids[name_before(names, i)]] > 0
+  }
 
   prove not is_instant_knot(coordinator.timeline.clocks, names.map(name => coordinator.ids[name]))
 }

@@ -24,12 +24,12 @@ pub spec fn is_knot(wiring: Wiring, group: [Id]) -> Bool {
   }
 }
 
-// None of the group has any lookahead, and each has an input in the group.
+// None of the group has any lookahead, and each has an input in the group with no delay.
 pub spec fn is_instant_knot(clocks: [ModelClock], group: [Id]) -> Bool {
   group.size > 0 and every id in group {
     id < clocks.size
       and clocks[id].lookahead == 0
-      and any input in group { clocks[id].inputs.has(input) }
+      and any input in group { clocks[id].inputs.get(input) == 0 }
   }
 }
 
@@ -37,7 +37,7 @@ pub spec fn have_no_instant_knot(clocks: [ModelClock]) -> Bool {
   every group: List<Id> { not is_instant_knot(clocks, group) }
 }
 
-// The same, once the sender is an input of the receiver.
+// The same, once the sender is an input of the receiver with no delay.
 pub spec fn is_knot_with_link(clocks: [ModelClock], sender: Id, receiver: Id, group: [Id]) -> Bool {
   group.size > 0 and every id in group {
     any input in group { feeds_with_link(clocks, sender, receiver, input, id) }
@@ -53,7 +53,7 @@ pub spec fn feeds_with_link(
 ) -> Bool {
   to < clocks.size
     and clocks[to].lookahead == 0
-    and (clocks[to].inputs.has(from) or (from == sender and to == receiver))
+    and (clocks[to].inputs.get(from) == 0 or (from == sender and to == receiver))
 }
 
 pub fn find_loop(wiring: Wiring) -> List<Id>? {
@@ -77,7 +77,7 @@ pub fn find_loop(wiring: Wiring) -> List<Id>? {
   none
 }
 
-// Finds a loop with no lookahead that a new link would close.
+// Finds a loop with a total of zero that a new link with no delay would close.
 pub fn find_loop_through(clocks: [ModelClock], sender: Id, receiver: Id) -> List<Id>? {
   proved require sender < clocks.size and receiver < clocks.size
   proved require links_agree(clocks) and have_no_instant_knot(clocks)
@@ -109,11 +109,11 @@ pub fn find_loop_through(clocks: [ModelClock], sender: Id, receiver: Id) -> List
     // Any others would have been a knot already.
     others = group.filter(id => not wiring.has(id))
     prove every id in others {
-      any input in others { clocks[id].inputs.has(input) }
+      any input in others { clocks[id].inputs.get(input) == 0 }
     } by {
       if group.first_where(input => feeds_with_link(clocks, sender, receiver, input, id))
           is some(input) {
-        prove clocks[id].inputs.has(input) and clocks[input].listeners.has(id)
+        prove clocks[id].inputs.get(input) == 0 and clocks[input].listeners.get(id) == 0
       }
     }
 
@@ -126,13 +126,13 @@ pub fn find_loop_through(clocks: [ModelClock], sender: Id, receiver: Id) -> List
   find_loop(wiring)
 }
 
-// A model, and all those that it reaches through listeners with no lookahead.
+// A model, and all those that it reaches through listeners with no lookahead and no delay.
 fn wiring_downstream(clocks: [ModelClock], start: Id) -> Wiring {
   proved require links_agree(clocks) and start < clocks.size and clocks[start].lookahead == 0
   claim result.has(start) and is_instant_part(clocks, result)
   claim every id, _ in result {
-    every listener, _ in clocks[id].listeners {
-      clocks[listener].lookahead > 0 or result.has(listener)
+    every listener, delay in clocks[id].listeners {
+      delay > 0 or clocks[listener].lookahead > 0 or result.has(listener)
     }
   }
 
@@ -141,8 +141,8 @@ fn wiring_downstream(clocks: [ModelClock], start: Id) -> Wiring {
     invariant is_instant_part(clocks, wiring) and (wiring.has(start) or pending.has(start))
     invariant every next in pending { next < clocks.size and clocks[next].lookahead == 0 }
     invariant every done, _ in wiring {
-      every next, _ in clocks[done].listeners {
-        clocks[next].lookahead > 0 or wiring.has(next) or pending.has(next)
+      every next, delay in clocks[done].listeners {
+        delay > 0 or clocks[next].lookahead > 0 or wiring.has(next) or pending.has(next)
       }
     }
 
@@ -150,30 +150,31 @@ fn wiring_downstream(clocks: [ModelClock], start: Id) -> Wiring {
     decreases (clocks.size - wiring.size, pending.size)
 
     if wiring.has(id) { continue }
-    wiring[id] = clocks[id].inputs.keys()
+    wiring[id] =
+      clocks[id].inputs.filter_map((input, delay) => if delay == 0 { input } else { none })
     proof pigeonhole_in_range(wiring.keys(), key => key, 0, clocks.size)
     spec before = pending
     listeners = clocks[id].listeners
-    for listener, _ in listeners {
+    for listener, delay in listeners {
       invariant every next in pending { next < clocks.size and clocks[next].lookahead == 0 }
       invariant every next in before { pending.has(next) }
-      invariant every next, _ in listeners {
-        clocks[next].lookahead > 0 or _rest.has(next) or pending.has(next)
+      invariant every next, its_delay in listeners {
+        its_delay > 0 or clocks[next].lookahead > 0 or _rest.has(next) or pending.has(next)
       }
 
-      if clocks[listener].lookahead == 0 { pending.push(listener) }
+      if delay == 0 and clocks[listener].lookahead == 0 { pending.push(listener) }
     }
   }
 
   wiring
 }
 
-// The wiring has some of the models with no lookahead, and just their inputs.
+// The wiring has some of the models with no lookahead, and just their inputs with no delay.
 spec fn is_instant_part(clocks: [ModelClock], wiring: Wiring) -> Bool {
   every id, inputs in wiring {
     id < clocks.size
       and clocks[id].lookahead == 0
-      and every input: Id { inputs.has(input) == clocks[id].inputs.has(input) }
+      and every input: Id { inputs.has(input) == (clocks[id].inputs.get(input) == 0) }
   }
 }
 

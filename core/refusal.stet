@@ -1,8 +1,9 @@
 // Why a Coordinator turned a call down.
 
-import ./ticks { Time, max_time }
+import ./ticks { Delay, Time, max_time }
 
 pub data BackwardRequest { model: Text, time: Int, granted: Time }
+pub data DelayConflict { sender: Text, receiver: Text, first: Delay, second: Delay }
 pub data EarlySend { sender: Text, time: Int, earliest: Int }
 pub data LateLink { sender: Text, receiver: Text, promise: Int, needed: Int }
 pub data Link { sender: Text, receiver: Text }
@@ -10,7 +11,8 @@ pub data Link { sender: Text, receiver: Text }
 pub type Refusal =
   | unknown_model(Text)
   | name_taken(Text)
-  // Each of these models is an input of the next, and the last is an input of the first.
+  // Each of these models is an input of the next, and the last is an input of the first. They have
+  // no lookahead, and those links have no delay.
   | zero_lookahead_loop(List<Text>)
   | retired(Text)
   | still_waiting(Text)
@@ -19,6 +21,7 @@ pub type Refusal =
   | not_an_input(Link)
   | breaks_lookahead(EarlySend)
   | sender_behind(LateLink)
+  | conflicting_delays(DelayConflict)
 
 Refusal is Shown {
   fn text(self) -> Text {
@@ -36,6 +39,8 @@ Refusal is Shown {
         "{send.sender} can't send for {send.time}, as its lookahead reaches to {send.earliest}"
       :sender_behind(link) =>
         "{link.sender} has promised {link.promise}, and {link.receiver} needs {link.needed}"
+      :conflicting_delays(DelayConflict { sender, receiver, first, second }) =>
+        "the link from {sender} to {receiver} can't have a delay of both {first} and {second}"
     }
   }
 }

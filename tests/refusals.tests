@@ -25,6 +25,8 @@ test "each refusal names the right models and times" {
   expect reason(() => plant.connect("gauge", "tank"))
     == "the loop through tank, gauge has no lookahead"
   expect reason(() => plant.connect("rain", "tank")) == "rain has promised 4, and tank needs 13"
+  expect reason(() => plant.connect("pump", "tank", delay: 3))
+    == "the link from pump to tank can't have a delay of both 0 and 3"
   expect reason(() => plant.request_step("gauge", 30)) == "gauge is still waiting for a grant"
   expect reason(() => plant.request_next_event("pump", until: 9))
     == "pump can't go back to 9, as it was granted 10"
