@@ -39,11 +39,16 @@ pub data Model {
   name: Text,
   // The least delay between the model's own time and the time of a message that it sends.
   lookahead: Lookahead,
-  // The names of the models that may send to it.
+  // The names of the models that may send to it with no delay.
   inputs: List<Text> = [],
   // The time of its first grant.
   start: Time = 0,
+  // More models that may send to it, each over a link with a delay of its own.
+  delayed_inputs: List<Input> = [],
 }
+
+// A message from the named model takes at least the delay, on top of that model's lookahead.
+pub data Input { name: Text, delay: Delay = 0 }
 
 // Permission to advance to a time. It comes with all of the model's remaining messages up to and
 // including that time: by time, then by the sender's name, then in the order that they were sent.
@@ -114,8 +119,8 @@ pub type Coordinator<T: Owned> {
 // Sets up the models, which may name each other as inputs in any order. Each begins by waiting to
 // be granted its start.
 pub fn Coordinator.new(models: [Model]) -> Coordinator<T> fails Refusal {
-  // A setup whose names are in order is refused only for a loop that it really has.
-  claim if have_distinct_names(models) and are_self_contained(models) {
+  // A setup whose names and delays are in order is refused only for a loop that it really has.
+  claim if have_distinct_names(models) and are_self_contained(models) and delays_agree(models) {
     succeeds or fails :zero_lookahead_loop(_)
   }
 
@@ -134,9 +139,11 @@ pub fn Coordinator.new(models: [Model]) -> Coordinator<T> fails Refusal {
 // Adds models at any point in a run. Their inputs may be each other, or models that are already
 // here. To let one send to a model that's already here, call `connect`.
 pub fn Coordinator.admit(edit self, models: [Model]) fails Refusal {
-  // Models whose names are in order are refused only for a loop that they really have.
+  // Models whose names and delays are in order are refused only for a loop that they really have.
   claim (succeeds or fails :zero_lookahead_loop(_))
-    == ((old self).are_names_free(models) and (old self).are_inputs_known(models))
+    == ((old self).are_names_free(models)
+      and (old self).are_inputs_known(models)
+      and delays_agree(models))
   claim if fails :zero_lookahead_loop(names) { is_declared_loop(models, names) }
   claim if fails { identical(self, old self) }
   claim if succeeds {
@@ -147,6 +154,7 @@ pub fn Coordinator.admit(edit self, models: [Model]) fails Refusal {
   claim @keeps_inputs(old self)
 
   @check_names(models)
+  check_delays(models)
   check_loops(models, first: @names.size)
 
   @add_models(models)
@@ -518,8 +526,35 @@ spec fn Coordinator.delay_of(self, from: Id, to: Id) -> Delay? {
 }
 
 spec fn Coordinator.has_declared_inputs(self, model: Model) -> Bool {
-  (every input in model.inputs { @ids.has(input) })
-    and every from, name in @names { @has_link(from, @ids[model.name]) == model.inputs.has(name) }
+  (every name: Text {
+    if model.has_input(name) { @ids.has(name) }
+  })
+    and every from, name in @names {
+      every delay: Delay {
+        (@delay_of(from, @ids[model.name]) == delay) == model.declares(name, delay)
+      }
+    }
+}
+
+spec fn Model.has_input(self, name: Str) -> Bool {
+  @inputs.has(name) or any input in @delayed_inputs { input.name == name }
+}
+
+spec fn Model.declares(self, name: Str, delay: Delay) -> Bool {
+  (delay == 0 and @inputs.has(name))
+    or any input in @delayed_inputs { input.name == name and input.delay == delay }
+}
+
+// No model declares an input with two different delays.
+spec fn delays_agree(models: [Model]) -> Bool {
+  every model in models { model.has_one_delay_each() }
+}
+
+spec fn Model.has_one_delay_each(self) -> Bool {
+  every input in @delayed_inputs {
+    (input.delay == 0 or not @inputs.has(input.name))
+      and every other in @delayed_inputs { other.name != input.name or other.delay == input.delay }
+  }
 }
 
 spec fn Coordinator.keeps_inputs(self, before: Coordinator<T>) -> Bool {
@@ -551,13 +586,17 @@ spec fn Coordinator.are_names_free(self, models: [Model]) -> Bool {
 
 spec fn Coordinator.are_inputs_known(self, models: [Model]) -> Bool {
   every model in models {
-    every input in model.inputs { has_name(models, input) or @is_live(input) }
+    every name: Text {
+      if model.has_input(name) { has_name(models, name) or @is_live(name) }
+    }
   }
 }
 
 spec fn are_self_contained(models: [Model]) -> Bool {
   every model in models {
-    every input in model.inputs { has_name(models, input) }
+    every name: Text {
+      if model.has_input(name) { has_name(models, name) }
+    }
   }
 }
 
@@ -571,11 +610,12 @@ spec fn have_distinct_names(models: [Model]) -> Bool {
   }
 }
 
-// Each of the named models has no lookahead, and has declared the one before it as an input.
+// Each of the named models has no lookahead, and has declared the one before it as an input with no
+// delay.
 spec fn is_declared_loop(models: [Model], names: [Text]) -> Bool {
   names.size > 0 and every i, name in names {
     any model in models {
-      model.name == name and model.lookahead == 0 and model.inputs.has(name_before(names, i))
+      model.name == name and model.lookahead == 0 and model.declares(name_before(names, i), 0)
     }
   }
 }

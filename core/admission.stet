@@ -2,6 +2,17 @@
 
 part of timegrant
 
+fn Model.all_inputs(self) -> List<Input> {
+  claim every input in result {
+    @has_input(input.name) and @declares(input.name, input.delay)
+  }
+
+  claim every name in @inputs { result.has(Input { name }) }
+  claim every input in @delayed_inputs { result.has(input) }
+
+  @inputs.map(name => Input { name }) + @delayed_inputs
+}
+
 // A retired model's name stays taken, since a newcomer would take its last promise back.
 fn Coordinator.check_names(self, newcomers: [Model]) fails Refusal {
   claim succeeds == (@are_names_free(newcomers) and @are_inputs_known(newcomers))
@@ -16,10 +27,34 @@ fn Coordinator.check_names(self, newcomers: [Model]) fails Refusal {
   }
 
   for model in newcomers {
-    for input in model.inputs {
-      if not new_names.has(input) { _ = @live_id(input) }
+    for input in model.all_inputs() {
+      if not new_names.has(input.name) { _ = @live_id(input.name) }
     }
   }
+}
+
+fn check_delays(models: [Model]) fails Refusal {
+  claim succeeds == delays_agree(models)
+  claim never fails :zero_lookahead_loop(_)
+
+  for model in models {
+    if model.delay_conflict() is some(conflict) { fail :conflicting_delays(conflict) }
+  }
+}
+
+fn Model.delay_conflict(self) -> DelayConflict? {
+  claim (result is none) == @has_one_delay_each()
+
+  if @delayed_inputs.is_empty() { return none }
+  inputs = @all_inputs()
+  var delays = Map<Text, Delay>()
+  for input in inputs {
+    if delays.put(input.name, input.delay) is some(first) and first != input.delay {
+      return DelayConflict { sender: input.name, receiver: @name, first, second: input.delay }
+    }
+  }
+
+  none
 }
 
 fn Coordinator.add_models(edit self, models: [Model]) {
@@ -60,9 +95,12 @@ fn Coordinator.link_inputs(edit self, models: [Model]) {
   }
 
   proved require every model in models {
-    every input in model.inputs { @ids.has(input) }
+    every name: Text {
+      if model.has_input(name) { @ids.has(name) }
+    }
   }
 
+  proved require delays_agree(models)
   proved require every group: List<Id> { not is_declared_knot(models, first, group) }
   proved require every to in 0..first {
     every from, _ in @timeline.clocks[to].inputs { from < first }
@@ -82,7 +120,7 @@ fn Coordinator.link_inputs(edit self, models: [Model]) {
         or identical(@timeline.clocks[to].inputs, (old @timeline.clocks)[to].inputs)
     }
 
-    @timeline.link_all(model.inputs.map(input => @ids[input]), @ids[model.name])
+    @timeline.link_all(@inputs_by_id(model), @ids[model.name])
   }
 
   prove every group: List<Id> {
@@ -93,10 +131,10 @@ fn Coordinator.link_inputs(edit self, models: [Model]) {
     prove every id in older { group.has(id) and id < first }
     prove every id in group { id >= first or older.has(id) }
     prove every id in older {
-      any input in older { (old @timeline.clocks)[id].inputs.has(input) }
+      any input in older { (old @timeline.clocks)[id].inputs.get(input) == 0 }
     } by {
-      if group.first_where(input => @has_link(input, id)) is some(input) {
-        prove (old @timeline.clocks)[id].inputs.has(input)
+      if group.first_where(input => @delay_of(input, id) == 0) is some(input) {
+        prove (old @timeline.clocks)[id].inputs.get(input) == 0
         prove input < first
         prove older.has(input)
       }
@@ -108,8 +146,22 @@ fn Coordinator.link_inputs(edit self, models: [Model]) {
   }
 }
 
-// In a loop with no lookahead, each model would wait forever for the one before it. No lookahead is
-// negative, so such a loop is made up of models whose own lookahead is zero.
+fn Coordinator.inputs_by_id(self, model: Model) -> Map<Id, Delay> {
+  proved require model.has_one_delay_each()
+  proved require every name: Text {
+    if model.has_input(name) { @ids.has(name) }
+  }
+
+  claim every from, _ in result { from < @names.size }
+  claim every from, name in @names {
+    every delay: Delay { (result.get(from) == delay) == model.declares(name, delay) }
+  }
+
+  Map.of(model.all_inputs(), input => (@ids[input.name], input.delay))
+}
+
+// In a loop whose total is zero, each model would wait forever for the one before it. No lookahead
+// or delay is negative, so in such a loop each of them is zero.
 fn check_loops(models: [Model], first: Id) fails Refusal {
   proved require have_distinct_names(models) and first + models.size <= Size.largest()
   claim if succeeds {
@@ -123,7 +175,8 @@ fn check_loops(models: [Model], first: Id) fails Refusal {
   }
 }
 
-// The links between the newcomers that have no lookahead, by the ids that they'll get.
+// The links with no delay between the newcomers that have no lookahead, by the ids that they'll
+// get.
 fn instant_wiring(models: [Model], first: Id) -> Wiring {
   proved require have_distinct_names(models) and first + models.size <= Size.largest()
   claim every id: Id { result.has(id) == is_instant_newcomer(models, first, id) }
@@ -155,11 +208,17 @@ fn instant_wiring(models: [Model], first: Id) -> Wiring {
     }
 
     if model.lookahead == 0 {
-      wiring[first + at] = model.inputs.filter_map(name => ids.get(name))
+      wiring[first + at] = model.instant_inputs().filter_map(name => ids.get(name))
     }
   }
 
   wiring
+}
+
+fn Model.instant_inputs(self) -> List<Text> {
+  claim every name: Text { result.has(name) == @declares(name, 0) }
+
+  @inputs + @delayed_inputs.filter(input => input.delay == 0).map(input => input.name)
 }
 
 // These three number the newcomers from `first`.
@@ -170,7 +229,7 @@ spec fn is_instant_newcomer(models: [Model], first: Int, id: Int) -> Bool {
 spec fn declares_input(models: [Model], first: Int, from: Int, to: Int) -> Bool {
   first <= from < first + models.size
     and first <= to < first + models.size
-    and models[to - first].inputs.has(models[from - first].name)
+    and models[to - first].declares(models[from - first].name, 0)
 }
 
 spec fn is_declared_knot(models: [Model], first: Int, group: [Id]) -> Bool {

@@ -56,20 +56,18 @@ pub fn Timeline.link(edit self, sender: Id, receiver: Id, delay: Delay) {
   @clocks[sender].listeners[receiver] = delay
 }
 
-pub fn Timeline.link_all(edit self, senders: [Id], receiver: Id) {
-  proved require receiver < @clocks.size and every sender in senders { sender < @clocks.size }
+pub fn Timeline.link_all(edit self, senders: Map<Id, Delay>, receiver: Id) {
+  proved require receiver < @clocks.size and every sender, _ in senders { sender < @clocks.size }
   proved require @clocks[receiver].granted is none and @clocks[receiver].phase is :awaiting_step
+  proved require @clocks[receiver].inputs.size == 0
   claim have_same_times(@clocks, old @clocks) and identical(@promises, old @promises)
   claim every to, clock in old @clocks {
     to == receiver or identical(@clocks[to].inputs, clock.inputs)
   }
 
-  claim every from: Id {
-    @clocks[receiver].inputs.has(from)
-      == ((old @clocks)[receiver].inputs.has(from) or senders.has(from))
-  }
+  claim every from: Id { @clocks[receiver].inputs.get(from) == senders.get(from) }
 
-  for sender in senders { @link(sender, receiver, delay: 0) }
+  for sender, delay in senders { @link(sender, receiver, delay) }
 }
 
 pub fn Timeline.retire(edit self, id: Id) {

@@ -1,5 +1,147 @@
-import timegrant { Coordinator, DelayConflict, EarlySend, LateLink, Link, Model, max_time }
+import timegrant {
+  Coordinator, Delay, DelayConflict, EarlySend, Input, LateLink, Link, Model, Wait, end_of_time,
+  max_time,
+}
 import ./helpers { grants, pump_and_tank, started }
+
+fn delayed(name: Str, delay: Delay) -> Input { Input { name, delay } }
+
+test "a slow link lets its receiver run ahead, and doesn't slow a quick one" {
+  var plant = started([
+    Model { name: "pump", lookahead: 2 },
+    Model { name: "gauge", lookahead: 1, inputs: ["pump"] },
+    Model { name: "tank", lookahead: 1, delayed_inputs: [delayed("pump", 10)] },
+  ])
+
+  expect plant.promise("pump") == 2
+  plant.send("pump", "gauge", 2, "flow")
+  expect plant.send("pump", "tank", 11, "water") fails :breaks_lookahead(EarlySend {
+    earliest: 12,
+    ..,
+  })
+
+  plant.send("pump", "tank", 12, "water")
+
+  plant.request_step("tank", 11)
+  expect grants(edit plant) == "tank 11"
+  plant.request_step("tank", 12)
+  expect plant.status("tank") == :waiting(Wait { time: 12, neighbor: "pump", promise: 12 })
+  plant.request_step("pump", 1)
+  expect grants(edit plant) == "pump 1, tank 12 (water)"
+
+  expect plant.delay("pump", "tank") == 10 and plant.delay("pump", "gauge") == 0
+  expect plant.delay("tank", "pump") fails :not_an_input(_)
+}
+
+test "a wait names the input whose link has promised least" {
+  var plant = started([
+    Model { name: "far", lookahead: 1 },
+    Model { name: "near", lookahead: 5 },
+    Model { name: "tank", lookahead: 1, inputs: ["near"], delayed_inputs: [delayed("far", 10)] },
+  ])
+
+  plant.request_step("tank", 20)
+  expect plant.promise("far") == 1
+  expect plant.status("tank") == :waiting(Wait { time: 20, neighbor: "near", promise: 5 })
+  plant.request_step("near", 6)
+  expect plant.status("tank") == :waiting(Wait { time: 20, neighbor: "far", promise: 11 })
+  plant.request_step("far", 10)
+  expect plant.status("tank") == :waiting(Wait { time: 20, neighbor: "near", promise: 11 })
+}
+
+test "delays add up along a chain" {
+  var plant = started([
+    Model { name: "source", lookahead: 1 },
+    Model { name: "valve", lookahead: 2, delayed_inputs: [delayed("source", 10)] },
+    Model { name: "tank", lookahead: 1, delayed_inputs: [delayed("valve", 5)] },
+  ])
+
+  plant.request_next_event("valve", until: 100)
+  expect plant.promise("valve") == 13
+  plant.request_step("tank", 17)
+  expect grants(edit plant) == "tank 17"
+  plant.request_step("tank", 18)
+  expect plant.status("tank") == :waiting(Wait { time: 18, neighbor: "valve", promise: 18 })
+}
+
+fn control_loop(reading: Input) -> List<Model> {
+  [
+    Model { name: "plant", lookahead: 0, inputs: ["controller"] },
+    Model { name: "controller", lookahead: 0, delayed_inputs: [reading] },
+    Model { name: "gauge", lookahead: 0, inputs: ["plant"] },
+  ]
+}
+
+test "a loop with no lookahead is accepted if it has a delay" {
+  expect Coordinator<Text>.new(control_loop(Input { name: "plant" })) fails :zero_lookahead_loop([
+    "plant", "controller",
+  ])
+
+  var site = Coordinator<Text>.new(control_loop(delayed("plant", 5)))
+  expect grants(edit site) == "controller 0"
+  site.request_step("controller", 10)
+  expect grants(edit site) == "plant 0"
+  site.request_step("plant", 10)
+  expect grants(edit site) == "gauge 0, controller 10"
+}
+
+test "the loop that's named midway is the one with no delay, though another is shorter" {
+  var site = Coordinator<Text>.new(control_loop(delayed("plant", 5)))
+  expect site.connect("gauge", "controller") fails :zero_lookahead_loop([
+    "controller", "plant", "gauge",
+  ])
+  site.connect("gauge", "controller", delay: 1)
+}
+
+test "an input may be declared twice only with the same delay" {
+  pump = Model { name: "pump", lookahead: 1 }
+  tank = Model { name: "tank", lookahead: 1, delayed_inputs: [delayed("pump", 3)] }
+  expect Coordinator<Text>.new([
+    pump,
+    Model { ..tank, inputs: ["pump"] },
+  ]) fails :conflicting_delays(DelayConflict {
+    sender: "pump",
+    receiver: "tank",
+    first: 0,
+    second: 3,
+  })
+
+  twice = Model { ..tank, delayed_inputs: [delayed("pump", 3), delayed("pump", 3)] }
+  plant = Coordinator<Text>.new([pump, twice])
+  expect plant.listeners("pump") == ["tank"] and plant.delay("pump", "tank") == 3
+}
+
+test "a newcomer's delays are checked and kept as they are at setup" {
+  var plant = pump_and_tank()
+  meter = Model { name: "meter", lookahead: 1, start: 8, delayed_inputs: [delayed("pump", 4)] }
+  expect plant.admit([
+    Model { ..meter, delayed_inputs: [delayed("pump", 4), delayed("pump", 2)] },
+  ]) fails :conflicting_delays(DelayConflict { first: 4, second: 2, .. })
+
+  plant.admit([meter])
+  expect grants(edit plant) == "meter 8"
+}
+
+test "a sum that's past the end of time is reported as that" {
+  var plant = Coordinator<Text>.new([
+    Model { name: "pump", lookahead: max_time, start: max_time },
+    Model { name: "tank", lookahead: 0, delayed_inputs: [delayed("pump", max_time)] },
+  ])
+
+  expect plant.next_grant() is some(first) and first.model == "tank" and first.time == 0
+  plant.request_next_event("tank", until: max_time)
+  expect grants(edit plant) == "pump {max_time}, tank {max_time}"
+  expect end_of_time == Int.max_value()
+  expect plant.send("pump", "tank", max_time, "water") fails :breaks_lookahead(EarlySend {
+    earliest: end_of_time,
+    ..,
+  })
+
+  plant.connect("pump", "tank", delay: max_time)
+  plant.request_next_event("tank", until: max_time)
+  _ = plant.retire("pump")
+  expect grants(edit plant) == "tank {max_time}"
+}
 
 test "a sender that's behind may join over a long enough link, which then keeps its delay" {
   var plant = started([Model { name: "tank", lookahead: 1, start: 20 }])
