@@ -1,4 +1,4 @@
-import timegrant { Coordinator, Model, Time }
+import timegrant { Coordinator, Input, Model, Time }
 
 // Collects every grant that's ready, and writes them as in "pump 5, tank 10 (open shut)", with each
 // one's payloads in the parentheses.
@@ -27,4 +27,8 @@ pub fn pump_and_tank() -> Coordinator<Text> {
     Model { name: "pump", lookahead: 5 },
     Model { name: "tank", lookahead: 1, inputs: ["pump"] },
   ])
+}
+
+pub fn declared_inputs(model: Model) -> List<Input> {
+  model.delayed_inputs + model.inputs.map(name => Input { name, delay: 0 })
 }

@@ -1,6 +1,6 @@
 import random { Rng }
-import timegrant { Coordinator, Lookahead, Model, Refusal }
-import ./helpers { grants }
+import timegrant { Coordinator, Delay, Input, Lookahead, Model, Refusal }
+import ./helpers { declared_inputs, grants }
 
 fn control_loop(plant_lookahead: Lookahead) -> List<Model> {
   [
@@ -26,13 +26,17 @@ test "one tick of lookahead anywhere in a loop keeps it moving" {
   }
 }
 
-// Whether a walk of this many links can end at the model, through models with no lookahead. One
-// that has as many links as there are models must have gone around a loop.
+fn has_instant_input(model: Model, name: Str) -> Bool {
+  declared_inputs(model).has(Input { name, delay: 0 })
+}
+
+// Whether a walk of this many links can end at the model, with no lookahead or delay on the way.
+// One that has as many links as there are models must have gone around a loop.
 fn ends_instant_walk(models: [Model], model: Model, links: Int) -> Bool {
   if model.lookahead > 0 { return false }
   links == 0
     or models.any(
-      input => model.inputs.has(input.name) and ends_instant_walk(models, input, links - 1)
+      input => has_instant_input(model, input.name) and ends_instant_walk(models, input, links - 1)
     )
 }
 
@@ -45,8 +49,8 @@ fn reported_loop(call: fn() fails Refusal) -> List<Text> {
   []
 }
 
-// `models` is what the call would leave. It has to be refused just if they have a loop with no
-// lookahead, and then has to name one.
+// `models` is what the call would leave. It has to be refused just if they have a loop whose
+// total is zero, and then has to name one.
 fn expect_loop_verdict(models: [Model], call: fn() fails Refusal) {
   members = reported_loop(call)
   expect members.is_empty() != has_instant_loop(models)
@@ -54,7 +58,7 @@ fn expect_loop_verdict(models: [Model], call: fn() fails Refusal) {
   for index, name in members {
     next = members[(index + 1) % members.size]
     expect models.any(
-      model => model.name == next and model.lookahead == 0 and model.inputs.has(name)
+      model => model.name == next and model.lookahead == 0 and has_instant_input(model, name)
     )
   }
 }
@@ -68,6 +72,28 @@ test "of all setups of three models, just those with such a loop are rejected" {
       bits = (setup >> (4 * index)) & 15
       inputs = [0, 1, 2].filter(input => (bits >> input) & 1 == 1).map(input => names[input])
       models.push(Model { name, lookahead: bits >> 3, inputs })
+    }
+
+    expect_loop_verdict(models, () => { _ = Coordinator<Text>.new(models) })
+  }
+}
+
+test "of all ways to link three models with no lookahead, just those with such a loop are refused" {
+  set_time_limit(120s)
+  names: List<Text> = ["a", "b", "c"]
+  for wiring in 0..3.pow(9) {
+    // Each link has a digit in base 3, which is its delay, or 2 if it's left out.
+    var models = names.map(name => Model { name, lookahead: 0 })
+    var plant = Coordinator<Text>.new(models)
+    for link in 0..9 {
+      (from, to) = (link / 3, link % 3)
+      delay: Delay = wiring / 3.pow(link) % 3
+      if delay == 2 { continue }
+      had_loop = has_instant_loop(models)
+      models[to].delayed_inputs.push(Input { name: names[from], delay })
+      if not had_loop {
+        expect_loop_verdict(models, () => plant.connect(names[from], names[to], delay))
+      }
     }
 
     expect_loop_verdict(models, () => { _ = Coordinator<Text>.new(models) })

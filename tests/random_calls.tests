@@ -1,11 +1,11 @@
 // Makes long runs of calls, both good and bad, on a Coordinator and on the plain Reference.
 
 import random { Rng }
-import timegrant { Coordinator, Lookahead, Model, Refusal, Time, max_time }
+import timegrant { Coordinator, Delay, Input, Lookahead, Model, Refusal, Time, max_time }
 import ./reference { Reference }
 
 // A run's times count up from `origin`, in units that are picked from `units`. So do its
-// lookaheads, from zero.
+// lookaheads and delays, from zero.
 table Scale  | origin: Time  | units: List<Int> {
   small      | 0             | [1]
   last_ticks | max_time - 40 | [1]
@@ -13,9 +13,12 @@ table Scale  | origin: Time  | units: List<Int> {
   mixed      | 0             | [1, 1, 1, 1 << 31, max_time / 21, max_time / 3]
 }
 
+type Links = instant | delayed
+
 type Trial {
   rng: Rng,
   scale: Scale,
+  links: Links,
   real: Coordinator<Int>,
   plain: Reference,
   // These two are what the real one has said so far. They check it without the Reference.
@@ -39,16 +42,26 @@ fn Trial.pick_name(edit self) -> Text {
 
 fn Trial.pick_unit(edit self) -> Int { @scale.units[@rng.below(@scale.units.size)] }
 
-// It's a few units from the model's last grant, so that ties are common, and sometimes before it.
-// One that would be out of range is the last time, or the tick after that.
-fn Trial.pick_time(edit self, name: Str) -> Int {
+// It's a few units from the model's last grant plus the delay, so that ties are common, and
+// sometimes before it. One that would be out of range is the last time, or the tick after that.
+fn Trial.pick_time(edit self, name: Str, delay: Delay = 0) -> Int {
   reach = if @rng.chance(0.2) { 40 } else { 5 }
   offset = i128(@rng.between(-1, reach)) * @pick_unit()
-  time = offset + (@granted.get(name) else @scale.origin)
+  time = offset + delay + (@granted.get(name) else @scale.origin)
   if time > max_time { max_time + @rng.below(2) } else { Int(max(time, 0)) }
 }
 
 fn Trial.pick_lookahead(edit self) -> Lookahead { @rng.below(4) * @pick_unit() }
+
+fn Trial.pick_delay(edit self) -> Delay {
+  if @links is :delayed { @pick_lookahead() } else { 0 }
+}
+
+// They may repeat each other or the model's plain inputs, with the same delay or another.
+fn Trial.pick_delayed_inputs(edit self, names: [Text]) -> List<Input> {
+  if @links is :instant { return [] }
+  names.filter(_ => @rng.chance(0.4)).map(name => Input { name, delay: @pick_delay() })
+}
 
 fn Trial.admit(edit self) {
   names = List.filled_by(@rng.between(1, 4), _ => "m{@rng.below(30)}")
@@ -57,16 +70,18 @@ fn Trial.admit(edit self) {
     neighbor = @pick_name()
     inputs = (names + [neighbor]).filter(_ => @rng.chance(0.3))
     lookahead = @pick_lookahead()
-    models.push(Model { name, lookahead, inputs, start: min(@pick_time(neighbor), max_time) })
+    start = min(@pick_time(neighbor), max_time)
+    delayed_inputs = @pick_delayed_inputs(names + [neighbor])
+    models.push(Model { name, lookahead, inputs, start, delayed_inputs })
   }
 
   expect accepts(() => @real.admit(models)) == @plain.admit(models)
 }
 
 fn Trial.connect(edit self) {
-  (sender, receiver) = (@pick_name(), @pick_name())
-  is_accepted = accepts(() => @real.connect(sender, receiver))
-  expect is_accepted == @plain.connect(sender, receiver)
+  (sender, receiver, delay) = (@pick_name(), @pick_name(), @pick_delay())
+  is_accepted = accepts(() => @real.connect(sender, receiver, delay))
+  expect is_accepted == @plain.connect(sender, receiver, delay)
 }
 
 fn Trial.retire(edit self) {
@@ -87,10 +102,13 @@ fn Trial.send(edit self, payload: Int) {
     @pick_name()
   }
 
-  time = @pick_time(sender)
+  delay = @real.delay(sender, receiver) catch _ { 0 }  // With no link, any time is refused.
+  time = @pick_time(sender, delay)
   is_accepted = accepts(() => @real.send(sender, receiver, time, payload))
   expect is_accepted == @plain.send(sender, receiver, time, payload)
-  if is_accepted { expect time >= @promised[sender] }
+  if is_accepted {
+    expect time - @real.delay(sender, receiver) >= @promised[sender]
+  }
 }
 
 fn Trial.request(edit self, is_step: Bool) {
@@ -120,6 +138,10 @@ fn Trial.check_every_model(edit self) {
   for name, member in @plain.members {
     expect @real.status(name) == @plain.status(name)
     expect @real.listeners(name) == @plain.listeners(name)
+    for listener in @plain.listeners(name) {
+      expect @real.delay(name, listener) == @plain.members[listener].inputs[name]
+    }
+
     promise = @real.promise(name)
     expect promise == member.promise
     if @promised.put(name, promise) is some(previous) { expect promise >= previous }
@@ -133,9 +155,9 @@ fn Trial.check_every_model(edit self) {
   }
 }
 
-fn run_trial(seed: Int, scale: Scale) -> Trial {
+fn run_trial(seed: Int, scale: Scale, links: Links) -> Trial {
   plain = Reference { skips_gaps: scale is :mixed }
-  var trial = Trial { rng: random.new(seed), scale, real: Coordinator<Int>.new([]), plain }
+  var trial = Trial { rng: random.new(seed), scale, links, real: Coordinator<Int>.new([]), plain }
   while trial.plain.members.size < 3 { trial.admit() }
   for call in 0..500 {
     trial.check_every_model()
@@ -155,8 +177,9 @@ fn run_trial(seed: Int, scale: Scale) -> Trial {
 
 test "any run of calls keeps the rules, and agrees with classic null messages" {
   set_time_limit(120s)
+  links = each(Links.all)
   var deliveries = 0
-  for seed in 0..300 { deliveries += run_trial(seed, :small).deliveries }
+  for seed in 0..300 { deliveries += run_trial(seed, :small, links).deliveries }
 
   // Runs in which nearly every call was refused would show little.
   expect deliveries > 3000
@@ -165,21 +188,22 @@ test "any run of calls keeps the rules, and agrees with classic null messages" {
 test "so does a run that reaches the last time, or has huge lookaheads" {
   set_time_limit(120s)
   scale = each(Scale.last_ticks, :huge, :mixed)
-  trials = List.filled_by(300, seed => run_trial(seed, scale))
+  links = each(Links.all)
+  trials = List.filled_by(300, seed => run_trial(seed, scale, links))
   expect trials.sum(trial => trial.deliveries) > 2000
   expect trials.sum(trial => trial.deliveries_at_max_time) > 50
 }
 
 // These seeds change with each `stet test --for`.
-test "so does a run from any seed" (seed: Int, scale: Scale) {
+test "so does a run from any seed" (seed: Int, scale: Scale, links: Links) {
   set_time_limit(120s)
-  var trial = run_trial(seed, scale)
+  var trial = run_trial(seed, scale, links)
   trial.check_every_model()
 }
 
 test "after any run, a newcomer that starts at a model's earliest input can feed it" {
   set_time_limit(120s)
-  var trial = run_trial(each(0..50), each(Scale.all))
+  var trial = run_trial(each(0..50), each(Scale.all), each(Links.all))
   for name in trial.plain.members.keys() {
     if not trial.plain.is_live(name) {
       expect trial.real.earliest_input(name) fails :retired(_)

@@ -1,13 +1,14 @@
 // A slow, plain coordinator to compare the real one with. It shares only the package's data types.
 // It raises promises by classic null messages, a lookahead at a time, and searches for all else.
 
-import timegrant { Grant, Message, Model, Status, Time, Wait, end_of_time, max_time }
+import timegrant { Delay, Grant, Message, Model, Status, Time, Wait, end_of_time, max_time }
+import ./helpers { declared_inputs }
 
 pub type State = running | step(Time) | next_event(Time) | retired
 
 pub data Member {
   lookahead: Int,
-  inputs: List<Text>,
+  inputs: Map<Text, Delay> = Map(),
   state: State,
   granted: Int = -1,
   promise: Int = 0,
@@ -26,14 +27,16 @@ pub fn Reference.admit(edit self, models: [Model]) -> Bool {
   var next = copy self
   for model in models {
     if next.members.has(model.name) { return false }
-    next.members[model.name] = Member {
-      lookahead: model.lookahead,
-      inputs: model.inputs,
-      state: :step(model.start),
+    next.members[model.name] = Member { lookahead: model.lookahead, state: :step(model.start) }
+    for input in declared_inputs(model) {
+      if not next.members[model.name].add_input(input.name, input.delay) { return false }
     }
   }
 
-  if not models.all(model => model.inputs.all(input => next.is_live(input))) { return false }
+  if not models.all(model => declared_inputs(model).all(input => next.is_live(input.name))) {
+    return false
+  }
+
   if next.has_zero_loop() { return false }
   self = next
   @send_null_messages()
@@ -41,12 +44,12 @@ pub fn Reference.admit(edit self, models: [Model]) -> Bool {
 }
 
 // Tries the link, and keeps it if no grant or promise that has been made is then in doubt.
-pub fn Reference.connect(edit self, sender: Str, receiver: Str) -> Bool {
+pub fn Reference.connect(edit self, sender: Str, receiver: Str, delay: Delay) -> Bool {
   if not @is_live(sender) or not @is_live(receiver) { return false }
   var next = copy self
-  next.members[receiver].inputs.push(sender)
+  if not next.members[receiver].add_input(sender, delay) { return false }
   if next.has_zero_loop() { return false }
-  if @members[sender].promise <= @members[receiver].granted { return false }
+  if next.link_promise(sender, receiver) <= @members[receiver].granted { return false }
   if next.justified_promise(receiver) < @members[receiver].promise { return false }
   self = next
   true
@@ -61,8 +64,8 @@ pub fn Reference.retire(edit self, name: Str) -> List<Message<Int>>? {
 
 pub fn Reference.send(edit self, sender: Str, receiver: Str, time: Int, payload: Int) -> Bool {
   if not @is_running(sender) or not @is_live(receiver) { return false }
-  if not @members[receiver].inputs.has(sender) { return false }
-  if time > max_time or time - @members[sender].granted < @members[sender].lookahead {
+  delay = @members[receiver].inputs.get(sender) else return false
+  if time > max_time or time - @members[sender].granted < @members[sender].lookahead + delay {
     return false
   }
 
@@ -96,9 +99,9 @@ pub fn Reference.status(self, name: Str) -> Status {
   if member.state is :running { return :running(member.granted) }
   time = member.due()
   blockers =
-    @members.keys().filter(other => member.inputs.has(other) and @members[other].promise <= time)
-  neighbor = blockers.min_by(other => @members[other].promise) else return :ready(time)
-  :waiting(Wait { time, neighbor, promise: @members[neighbor].promise })
+    @members.keys().filter(other => member.inputs.has(other) and @link_promise(other, name) <= time)
+  neighbor = blockers.min_by(other => @link_promise(other, name)) else return :ready(time)
+  :waiting(Wait { time, neighbor, promise: @link_promise(neighbor, name) })
 }
 
 pub fn Reference.listeners(self, name: Str) -> List<Text> {
@@ -112,6 +115,16 @@ pub fn Reference.is_live(self, name: Str) -> Bool {
 
 fn Reference.is_running(self, name: Str) -> Bool {
   @members.get(name) is some(member) and member.state is :running
+}
+
+// It's refused if the input is already there with another delay.
+fn Member.add_input(edit self, name: Str, delay: Delay) -> Bool {
+  @inputs.get_or_insert(name, delay) == delay
+}
+
+fn Reference.link_promise(self, sender: Str, receiver: Str) -> Int {
+  sum = i128(@members[sender].promise) + @members[receiver].inputs[sender]
+  if sum > end_of_time { end_of_time } else { Int(sum) }
 }
 
 fn Member.due(self) -> Time {
@@ -130,7 +143,7 @@ fn Reference.justified_promise(self, name: Str) -> Int {
     :step(time) => time + member.lookahead
     :next_event(_) => {
       var wake: Int = member.due()
-      for input in member.inputs { wake = min(wake, @members[input].promise) }
+      for input, _ in member.inputs { wake = min(wake, @link_promise(input, name)) }
       wake + member.lookahead
     }
   }
@@ -148,11 +161,14 @@ fn Reference.send_null_messages(edit self) {
   }
 }
 
-// Strikes out the models that no remaining model feeds. Any that are left are fed by a loop.
+// Strikes out the models that no remaining model feeds at once. Any that are left are fed by a
+// loop.
 fn Reference.has_zero_loop(self) -> Bool {
   var left = @members.keys().filter(name => @is_live(name) and @members[name].lookahead == 0)
   for _ in 0..@members.size {
-    left = left.filter(name => @members[name].inputs.any(input => left.has(input)))
+    left = left.filter(
+      name => @members[name].inputs.any((input, delay) => delay == 0 and left.has(input))
+    )
   }
 
   not left.is_empty()

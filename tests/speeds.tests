@@ -1,11 +1,13 @@
 // Runs whole simulations in which several models hold grants at once, and their calls interleave.
 
 import random { Rng }
-import timegrant { Coordinator, Grant, Model, Time }
+import timegrant { Coordinator, Delay, Grant, Input, Model, Time }
+import ./helpers { declared_inputs }
 
 const end_of_run = 60
 const names: List<Text> = ["a", "b", "c", "d", "e"]
 
+data Listener { name: Text, delay: Delay }
 data Outgoing { receiver: Text, time: Time, payload: Int }
 type Call = send(Outgoing) | step(Time) | next_event(Time) | retire
 
@@ -28,12 +30,13 @@ type Simulator {
   calls: Deque<Call> = Deque(),
 }
 
-fn Simulator.plan_calls(edit self, grant: Grant<Int>, listeners: [Text]) {
+fn Simulator.plan_calls(edit self, grant: Grant<Int>, listeners: [Listener]) {
   @history.push(grant)
   for message in grant.messages { @rng = random.new(@rng.below(1 << 30) + message.payload) }
   for _ in 0..2 {
-    time = grant.time + @model.lookahead + @rng.below(3)
-    if time <= end_of_run and @rng.choice(listeners) is some(receiver) {
+    Listener { name: receiver, delay } = @rng.choice(listeners) else break
+    time = grant.time + @model.lookahead + delay + @rng.below(3)
+    if time <= end_of_run {
       @calls.push_back(:send(Outgoing { receiver, time, payload: @rng.below(1 << 30) }))
     }
   }
@@ -43,16 +46,28 @@ fn Simulator.plan_calls(edit self, grant: Grant<Int>, listeners: [Text]) {
   @calls.push_back(if @rng.chance(0.3) { :step(next) } else { :next_event(next) })
 }
 
-// A model with no lookahead has only earlier ones as inputs, so every loop has some.
-fn random_models(edit rng: Rng) -> List<Model> {
+// A model with no lookahead has a delay on each link from itself or a later one, so no loop's total
+// is zero.
+fn random_models(edit rng: Rng, has_delays: Bool) -> List<Model> {
   var models = List<Model>()
   for index, name in names {
     lookahead = rng.below(3)
     candidates = if lookahead == 0 { names[..index] } else { names[..] }
-    models.push(Model { name, lookahead, inputs: candidates.filter(_ => rng.chance(0.6)) })
+    inputs = candidates.filter(_ => rng.chance(0.6))
+    others = names.filter(other => has_delays and not inputs.has(other) and rng.chance(0.6))
+    delayed_inputs = others.map(other => Input { name: other, delay: rng.between(1, 9) })
+    models.push(Model { name, lookahead, inputs, delayed_inputs })
   }
 
   models
+}
+
+fn listeners_of(models: [Model], sender: Str) -> List<Listener> {
+  models.filter_map(model => {
+    inputs = declared_inputs(model)
+    input = try inputs.first_where(each => each.name == sender)
+    Listener { name: model.name, delay: input.delay }
+  })
 }
 
 // `luck` decides the order of setup, and who gets to make each call.
@@ -69,8 +84,7 @@ fn run(models: [Model], ending: Ending, edit luck: Rng) -> Outcome {
   var coordinator = Coordinator<Int>.new(shuffled)
   loop {
     while coordinator.next_grant() is some(grant) {
-      listeners = models.filter(model => model.inputs.has(grant.model)).map(model => model.name)
-      simulators[grant.model].plan_calls(grant, listeners)
+      simulators[grant.model].plan_calls(grant, listeners_of(models, grant.model))
       in_flight -= grant.messages.size
     }
 
@@ -106,7 +120,7 @@ fn run(models: [Model], ending: Ending, edit luck: Rng) -> Outcome {
 test "a run finishes with the same grants and messages, whichever simulators are faster" {
   set_time_limit(120s)
   var rng = random.new(each(0..100))
-  models = random_models(edit rng)
+  models = random_models(edit rng, has_delays: each(false, true))
   first = run(models, :together, edit rng)
   expect first.missed.is_empty()
   for _ in 0..5 { expect run(models, :together, edit rng) == first }
@@ -114,10 +128,11 @@ test "a run finishes with the same grants and messages, whichever simulators are
 
 test "when models retire midway, speed only decides whether a message is refused or handed back" {
   set_time_limit(120s)
+  has_delays = each(false, true)
   var races = 0
   for seed in 0..100 {
     var rng = random.new(seed)
-    models = random_models(edit rng)
+    models = random_models(edit rng, has_delays)
     first = run(models, :staggered, edit rng)
     for _ in 0..5 {
       other = run(models, :staggered, edit rng)
