@@ -2,17 +2,6 @@
 
 part of timegrant
 
-fn Model.all_inputs(self) -> List<Input> {
-  claim every input in result {
-    @has_input(input.name) and @declares(input.name, input.delay)
-  }
-
-  claim every name in @inputs { result.has(Input { name }) }
-  claim every input in @delayed_inputs { result.has(input) }
-
-  @inputs.map(name => Input { name }) + @delayed_inputs
-}
-
 // A retired model's name stays taken, since a newcomer would take its last promise back.
 fn Coordinator.check_names(self, newcomers: [Model]) fails Refusal {
   claim succeeds == (@are_names_free(newcomers) and @are_inputs_known(newcomers))
@@ -27,7 +16,11 @@ fn Coordinator.check_names(self, newcomers: [Model]) fails Refusal {
   }
 
   for model in newcomers {
-    for input in model.all_inputs() {
+    for input in model.inputs {
+      if not new_names.has(input) { _ = @live_id(input) }
+    }
+
+    for input in model.delayed_inputs {
       if not new_names.has(input.name) { _ = @live_id(input.name) }
     }
   }
@@ -46,9 +39,9 @@ fn Model.delay_conflict(self) -> DelayConflict? {
   claim (result is none) == @has_one_delay_each()
 
   if @delayed_inputs.is_empty() { return none }
-  inputs = @all_inputs()
   var delays = Map<Text, Delay>()
-  for input in inputs {
+  for name in @inputs { delays[name] = 0 }
+  for input in @delayed_inputs {
     if delays.put(input.name, input.delay) is some(first) and first != input.delay {
       return DelayConflict { sender: input.name, receiver: @name, first, second: input.delay }
     }
@@ -157,7 +150,10 @@ fn Coordinator.inputs_by_id(self, model: Model) -> Map<Id, Delay> {
     every delay: Delay { (result.get(from) == delay) == model.declares(name, delay) }
   }
 
-  Map.of(model.all_inputs(), input => (@ids[input.name], input.delay))
+  var delays = Map<Id, Delay>()
+  for name in model.inputs { delays[@ids[name]] = 0 }
+  for input in model.delayed_inputs { delays[@ids[input.name]] = input.delay }
+  delays
 }
 
 // In a loop whose total is zero, each model would wait forever for the one before it. No lookahead

@@ -217,7 +217,14 @@ pub fn Timeline.earliest_input(self, id: Id) -> Int {
 pub fn Timeline.slowest_link(self, id: Id) -> (Int, Id)? {
   proved require id < @clocks.size
 
-  @clocks[id].inputs.map((input, delay) => (link_promise(@promises[input], delay), input)).min()
+  var slowest: (Int, Id)? = none
+  for input, delay in @clocks[id].inputs {
+    link = (link_promise(@promises[input], delay), input)
+    if slowest is some(least) and least < link { continue }
+    slowest = link
+  }
+
+  slowest
 }
 
 // Raises a model's promise as far as its clock now allows, and queues the grants that this frees.

@@ -118,8 +118,14 @@ test "a newcomer's delays are checked and kept as they are at setup" {
     Model { ..meter, delayed_inputs: [delayed("pump", 4), delayed("pump", 2)] },
   ]) fails :conflicting_delays(DelayConflict { first: 4, second: 2, .. })
 
+  expect plant.admit([
+    Model { ..meter, delayed_inputs: [delayed("well", 4)] },
+  ]) fails :unknown_model("well")
+
   plant.admit([meter])
   expect grants(edit plant) == "meter 8"
+  _ = plant.retire("pump")
+  expect plant.admit([Model { ..meter, name: "spare" }]) fails :retired("pump")
 }
 
 test "a sum that's past the end of time is reported as that" {
