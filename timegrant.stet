@@ -15,7 +15,7 @@ must only panic explicitly
 
 import ./core/inbox { Inbox, are_in_order }
 import ./core/loops { Wiring, find_loop, find_loop_through, have_no_instant_knot, is_instant_knot }
-import ./core/model_clock { Id, ModelClock }
+import ./core/model_clock { Id, ModelClock, have_same_times }
 import ./core/progress
 import ./core/refusal
 import ./core/ticks { link_promise }

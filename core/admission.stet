@@ -41,7 +41,11 @@ fn Model.delay_conflict(self) -> DelayConflict? {
   if @delayed_inputs.is_empty() { return none }
   var delays = Map<Text, Delay>()
   for name in @inputs { delays[name] = 0 }
-  for input in @delayed_inputs {
+  for at, input in @delayed_inputs {
+    invariant every name in @inputs { delays.get(name) == 0 }
+    invariant every done in @delayed_inputs[..at] { delays.get(done.name) == done.delay }
+    invariant every name, delay in delays { @declares(name, delay) }
+
     if delays.put(input.name, input.delay) is some(first) and first != input.delay {
       return DelayConflict { sender: input.name, receiver: @name, first, second: input.delay }
     }
@@ -113,46 +117,96 @@ fn Coordinator.link_inputs(edit self, models: [Model]) {
         or identical(@timeline.clocks[to].inputs, (old @timeline.clocks)[to].inputs)
     }
 
-    @timeline.link_all(@inputs_by_id(model), @ids[model.name])
+    @timeline.link_all(inputs_by_id(model, @ids, proof_only(@names)), @ids[model.name])
   }
 
+  prove every to in first..@names.size {
+    is_as_declared(@timeline.clocks[to], models, first, to)
+  } by {
+    model = models[to - first]
+    prove @ids[model.name] == to and @is_newcomer(model) and @has_declared_inputs(model)
+    prove every from in first..@names.size { @names[from] == models[from - first].name }
+  }
+
+  proof newcomers_make_no_knot(old @timeline.clocks, @timeline.clocks, models, first)
+}
+
+// Older models were in no knot, and the newcomers declared none.
+proof fn newcomers_make_no_knot(
+  before: [ModelClock],
+  clocks: [ModelClock],
+  models: [Model],
+  first: Int,
+) {
+  require first >= 0, clocks.size == first + models.size, have_same_times(clocks, before)
+  require have_no_instant_knot(before)
+  require every group: List<Id> { not is_declared_knot(models, first, group) }
+  require every to in first..clocks.size { is_as_declared(clocks[to], models, first, to) }
+  require every to in 0..first {
+    identical(clocks[to].inputs, before[to].inputs)
+      and every from, _ in before[to].inputs { from < first }
+  }
+
+  claim have_no_instant_knot(clocks)
+
   prove every group: List<Id> {
-    if is_instant_knot(@timeline.clocks, group) { is_declared_knot(models, first, group) }
+    if is_instant_knot(clocks, group) { is_declared_knot(models, first, group) }
   } by {
     // No newcomer feeds an older model, so any of those would have been a knot already.
     older = group.filter(id => id < first)
     prove every id in older { group.has(id) and id < first }
     prove every id in group { id >= first or older.has(id) }
     prove every id in older {
-      any input in older { (old @timeline.clocks)[id].inputs.get(input) == 0 }
+      any input in older { before[id].inputs.get(input) == 0 }
     } by {
-      if group.first_where(input => @delay_of(input, id) == 0) is some(input) {
-        prove (old @timeline.clocks)[id].inputs.get(input) == 0
+      if group.first_where(input => clocks[id].inputs.get(input) == 0) is some(input) {
+        prove before[id].inputs.get(input) == 0
         prove input < first
         prove older.has(input)
       }
     }
 
-    prove not is_instant_knot(old @timeline.clocks, older)
+    prove not is_instant_knot(before, older)
     prove older.size == 0
     prove every id in group { id >= first }
   }
 }
 
-fn Coordinator.inputs_by_id(self, model: Model) -> Map<Id, Delay> {
+fn inputs_by_id(model: Model, ids: Map<Text, Id>, names: ProofOnly<List<Text>>) -> Map<Id, Delay> {
+  proved require every name, id in ids { id < names.size and names[id] == name }
+  proved require every id, name in names { ids.get(name) == id }
   proved require model.has_one_delay_each()
   proved require every name: Text {
-    if model.has_input(name) { @ids.has(name) }
+    if model.has_input(name) { ids.has(name) }
   }
 
-  claim every from, _ in result { from < @names.size }
-  claim every from, name in @names {
+  claim every from, _ in result { from < names.size }
+  claim every from, name in names {
     every delay: Delay { (result.get(from) == delay) == model.declares(name, delay) }
   }
 
   var delays = Map<Id, Delay>()
-  for name in model.inputs { delays[@ids[name]] = 0 }
-  for input in model.delayed_inputs { delays[@ids[input.name]] = input.delay }
+  for at, name in model.inputs {
+    invariant every from, delay in delays {
+      from < names.size and model.declares(names[from], delay)
+    }
+
+    invariant every done in model.inputs[..at] { delays.has(ids[done]) }
+
+    delays[ids[name]] = 0
+  }
+
+  for at, input in model.delayed_inputs {
+    invariant every from, delay in delays {
+      from < names.size and model.declares(names[from], delay)
+    }
+
+    invariant every name in model.inputs { delays.has(ids[name]) }
+    invariant every done in model.delayed_inputs[..at] { delays.has(ids[done.name]) }
+
+    delays[ids[input.name]] = input.delay
+  }
+
   delays
 }
 
@@ -217,7 +271,7 @@ fn Model.instant_inputs(self) -> List<Text> {
   @inputs + @delayed_inputs.filter(input => input.delay == 0).map(input => input.name)
 }
 
-// These three number the newcomers from `first`.
+// These four number the newcomers from `first`.
 spec fn is_instant_newcomer(models: [Model], first: Int, id: Int) -> Bool {
   first <= id < first + models.size and models[id - first].lookahead == 0
 }
@@ -226,6 +280,13 @@ spec fn declares_input(models: [Model], first: Int, from: Int, to: Int) -> Bool 
   first <= from < first + models.size
     and first <= to < first + models.size
     and models[to - first].declares(models[from - first].name, 0)
+}
+
+// The clock has the newcomer's lookahead, and no instant link from another that it didn't declare.
+spec fn is_as_declared(clock: ModelClock, models: [Model], first: Int, to: Int) -> Bool {
+  clock.lookahead == models[to - first].lookahead and every from in first..first + models.size {
+    if clock.inputs.get(from) == 0 { declares_input(models, first, from, to) }
+  }
 }
 
 spec fn is_declared_knot(models: [Model], first: Int, group: [Id]) -> Bool {

@@ -216,6 +216,14 @@ pub fn Timeline.earliest_input(self, id: Id) -> Int {
 // it's the one that was admitted first.
 pub fn Timeline.slowest_link(self, id: Id) -> (Int, Id)? {
   proved require id < @clocks.size
+  claim if result is some((promise, sender)) {
+    @clocks[id].inputs.get(sender) is some(delay)
+      and promise == link_promise(@promises[sender], delay)
+  }
+
+  claim every input, delay in @clocks[id].inputs {
+    result is some(least) and least <= (link_promise(@promises[input], delay), input)
+  }
 
   var slowest: (Int, Id)? = none
   for input, delay in @clocks[id].inputs {
