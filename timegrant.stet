@@ -177,6 +177,19 @@ pub fn Coordinator.connect(edit self, sender: Str, receiver: Str, delay: Delay =
 
   claim if fails { identical(self, old self) }
 
+  // A refusal gives the new link's promise, or both of the delays.
+  claim if fails :sender_behind(link) {
+    link.promise == @promise(sender) + delay and every promise: Int {
+      (promise >= link.needed) == @is_enough_for(receiver, promise)
+    }
+  }
+
+  claim if fails :conflicting_delays(conflict) {
+    conflict.first == @delay(sender, receiver)
+      and conflict.second == delay
+      and conflict.first != delay
+  }
+
   // It adds that one link, and changes no other.
   claim if succeeds {
     every to in 0..@names.size {
@@ -316,6 +329,14 @@ pub fn Coordinator.send(edit self, sender: Str, receiver: Str, time: Int, take p
     time >= (old self).promise(sender) + (old self).delay(sender, receiver)
   }
 
+  // One that's too early is told the earliest time for its link.
+  claim if fails :breaks_lookahead(early) {
+    clock = @clock_of(sender)
+    clock.granted is some(granted)
+      and early.earliest == min(granted + clock.lookahead + @delay(sender, receiver), end_of_time)
+      and time < early.earliest
+  }
+
   claim if succeeds {
     is_permutation(
       @mail_for(receiver),
@@ -396,6 +417,12 @@ pub fn Coordinator.status(self, model: Str) -> Status fails Refusal {
       and every input, delay in @clock_of(model).inputs {
         (wait.promise, @ids[wait.neighbor]) <= (@timeline.promises[input] + delay, input)
       }
+  }
+
+  // Nobody waits for nothing: if that neighbor is running, it may send for the very time in
+  // question.
+  claim if succeeds and result is :waiting(wait) and @clock_of(wait.neighbor).phase is :running {
+    @may_send(wait.neighbor, model, wait.time)
   }
 
   id = @id_of(model)
