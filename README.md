@@ -47,7 +47,7 @@ A model takes a grant, sends its messages, and asks for its next time. Its first
 | `request_next_event(model, until)` | Asks for the time of the model's next message, or `until` if none comes sooner. |
 | `status(model)` | Says whether it's running, ready, retired or waiting. A wait names the neighbor that's responsible, and its link's promise. |
 | `admit(models)` | Adds models midway. |
-| `connect(sender, receiver, delay = 0)` | Gives a model a new input. The new link has to promise at least `earliest_input(receiver)`, so start a newcomer there, or up to the delay before it. One that starts sooner may never catch up with a receiver that awaits an event. To replace an input, connect the new one before you retire the old, or that receiver may promise to stay quiet up to its `until`. |
+| `connect(sender, receiver, delay = 0)` | Gives a model a new input. The new link has to promise at least `earliest_input(receiver)`, so start a newcomer there. A sender that's behind can join over a long enough link, but otherwise may never catch up with a receiver that awaits an event. To replace an input, connect the new one before you retire the old, or that receiver may promise to stay quiet up to its `until`. |
 | `earliest_input(model)` | Returns the least that a new link has to promise. It's refused once the model has been granted `max_time`, since no message can reach it after that. |
 | `retire(model)` | Takes a model out, and returns the messages that it had yet to receive. |
 | `promise(model)`, `listeners(model)` | Return its promise, which leaves out the delays of the links from it, and the models that it may send to. |

@@ -41,9 +41,8 @@ fn Model.delay_conflict(self) -> DelayConflict? {
   if @delayed_inputs.is_empty() { return none }
   var delays = Map<Text, Delay>()
   for name in @inputs { delays[name] = 0 }
-  for at, input in @delayed_inputs {
+  for input in @delayed_inputs {
     invariant every name in @inputs { delays.get(name) == 0 }
-    invariant every done in @delayed_inputs[..at] { delays.get(done.name) == done.delay }
     invariant every name, delay in delays { @declares(name, delay) }
 
     if delays.put(input.name, input.delay) is some(first) and first != input.delay {
@@ -125,7 +124,6 @@ fn Coordinator.link_inputs(edit self, models: [Model]) {
   } by {
     model = models[to - first]
     prove @ids[model.name] == to and @is_newcomer(model) and @has_declared_inputs(model)
-    prove every from in first..@names.size { @names[from] == models[from - first].name }
   }
 
   proof newcomers_make_no_knot(old @timeline.clocks, @timeline.clocks, models, first)
@@ -154,21 +152,12 @@ proof fn newcomers_make_no_knot(
   } by {
     // No newcomer feeds an older model, so any of those would have been a knot already.
     older = group.filter(id => id < first)
-    prove every id in older { group.has(id) and id < first }
-    prove every id in group { id >= first or older.has(id) }
     prove every id in older {
       any input in older { before[id].inputs.get(input) == 0 }
-    } by {
-      if group.first_where(input => clocks[id].inputs.get(input) == 0) is some(input) {
-        prove before[id].inputs.get(input) == 0
-        prove input < first
-        prove older.has(input)
-      }
     }
 
-    prove not is_instant_knot(before, older)
-    prove older.size == 0
-    prove every id in group { id >= first }
+    // So the whole group is newcomers.
+    prove not is_instant_knot(before, older) and every id in group { id >= first }
   }
 }
 

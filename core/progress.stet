@@ -27,9 +27,6 @@ pub proof fn is_no_deadlock(clocks: [ModelClock], promises: [Int], group: List<I
   if is_deadlock(clocks, promises, group) and group.min_by(id => promises[id]) is some(lowest) {
     // Those that have promised least would be a knot with no lookahead or delay.
     least = group.filter(id => promises[id] == promises[lowest])
-    prove every id in least {
-      clocks[id].lookahead == 0 and any input in least { clocks[id].inputs.get(input) == 0 }
-    }
 
     // That contradicts what was required.
     prove is_instant_knot(clocks, least)
