@@ -1,7 +1,8 @@
 # Notes
 
 ## Open questions
-- **Does "programs that give no delays still build unchanged" cover one that lists every case of `Refusal`, or every field of `Model` in a pattern?** We took it not to. Two delays for one link need a new refusal, `:conflicting_delays`, so a `match` with no `else` needs one more arm. `Model` has a new field, `delayed_inputs`, so a pattern that takes one apart needs a `..`. The compiler points out both. The alternative is to report the two delays under an old case that means something else, and to declare delays apart from their models.
+- **Should a shorter lookahead that would take a promise back be accepted?** A model at 0 with a lookahead of 100 has promised 100, and a listener may have been granted 99. If it steps to 10 with a lookahead of 1, the ticket's words would have it promise 11, against rules 1 and 3. We accept the request and hold the model to 100, so a send for 11 is refused. The alternative is to refuse the request. But for a next event, that would either depend on how far the model's inputs had run, against rule 7, or refuse nearly every shorter lookahead.
+- **May speed decide which request is refused for a loop?** If the last two models with any lookahead in a loop both ask for 0, rule 4 accepts the first request and refuses the second. A request for 0 can also race with one that gives the loop some lookahead elsewhere. We check the loop as it stands at each call, as `connect` does. So rule 7 relies on simulators not racing like that, and README.md says how to avoid it. The alternative is to refuse a change to 0 in any loop with no delay, even one whose total would stay above zero, which setup accepts.
 
 ## Rules that must always hold
 1. No model receives a message at or before a time that it has already been granted.
@@ -18,6 +19,9 @@
 - A send to a retired model is refused, and never dropped. What a model sent before it retired is still delivered.
 - A message from before a model's `start` comes with its first grant.
 - The speed that README.md gives for 10,000 models is enough.
+- A request may change its model's lookahead. The new one counts as soon as the request is accepted, in the model's promise and in the totals of its loops.
+- A model that shortens its lookahead is held to what it had promised just before that request, until its time plus the new lookahead passes that.
+- A request whose lookahead would leave a loop with a total of zero is refused as `:zero_lookahead_loop`, unless its model or its time is wrong too.
 - A model that's waiting for a grant can't send, or change its request. It can be retired.
 - A model may ask for its current time again, and is granted it with no messages.
 - A request for the next event always has a limit. With none, an idle model would promise never to send again, and could then never take a new input.
@@ -25,7 +29,7 @@
 - A retired model's name can't be used again, and a small record of it is kept for the rest of the run.
 - A model may be its own input, if it has some lookahead or that link has a delay.
 - A call that's wrong in several ways is refused for a bad name first, then for two delays on one link, then for a loop, and last for a link that has promised too little.
-- A send that's too early for a link's delay is refused as `:breaks_lookahead`, in the same words as one that's too early for the lookahead.
+- A send that's too early for a link's delay, or for a promise that its sender is held to, is refused as `:breaks_lookahead`, in the same words as one that's too early for the lookahead.
 - If a call would make several loops with a total of zero, the refusal names just one, which may not be the shortest. It names the models in the loop's order, and may begin at any of them.
 - When grants tie for earliest, or links tie for the least promise, the model that was admitted first is chosen.
 - A grant counts only once `next_grant` has returned it. Until then, a new input can make a ready model wait again.
