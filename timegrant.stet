@@ -494,6 +494,14 @@ pub fn Coordinator.listeners(self, model: Str) -> List<Text> fails Refusal {
   names
 }
 
+// The last lookahead that was accepted for the model.
+pub fn Coordinator.lookahead(self, model: Str) -> Lookahead fails Refusal {
+  claim succeeds == @is_live(model)
+  claim if succeeds { result == @clock_of(model).lookahead }
+
+  @timeline.clocks[@live_id(model)].lookahead
+}
+
 // The delay of the link from the sender to the receiver.
 pub fn Coordinator.delay(self, sender: Str, receiver: Str) -> Delay fails Refusal {
   claim succeeds
