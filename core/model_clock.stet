@@ -15,6 +15,9 @@ pub data ModelClock {
   // message brings forward if it awaits an event.
   time: Time,
   granted: Time? = none,
+  // What it had promised when it last shortened its lookahead. Its listeners may have advanced on
+  // the strength of that, so it never promises less.
+  promise_floor: Int = 0,
   // The models that may send to this one, each with its link's delay.
   inputs: Map<Id, Delay> = Map(),
   // The models that have this one as an input. The delays are repeated here to save a lookup.
@@ -39,14 +42,14 @@ pub fn ModelClock.is_cleared_by(self, input_promise: Int, delay: Delay) -> Bool 
 
 // What the model can promise going by its own time.
 pub fn ModelClock.own_promise(self) -> Int {
-  if @phase is :retired { end_of_time } else { @time + @lookahead }
+  if @phase is :retired { end_of_time } else { max(@time + @lookahead, @promise_floor) }
 }
 
 // The most that the model can promise, given one input's promise and that link's delay. During a
 // fixed step its inputs don't matter, since it gets their messages only at the step's end.
 pub fn ModelClock.promise_given(self, input_promise: Int, delay: Delay) -> Int {
   if @phase is not :awaiting_event { return @own_promise() }
-  min(@time - delay, input_promise) + delay + @lookahead
+  max(min(@time - delay, input_promise) + delay + @lookahead, @promise_floor)
 }
 
 // Each link joins two of these models, and is recorded at both ends with the same delay.
@@ -82,6 +85,7 @@ pub spec fn have_same_times(clocks: [ModelClock], before: [ModelClock]) -> Bool 
 
 pub spec fn ModelClock.has_same_times(self, other: ModelClock) -> Bool {
   @lookahead == other.lookahead
+    and @promise_floor == other.promise_floor
     and @phase == other.phase
     and @time == other.time
     and @granted == other.granted

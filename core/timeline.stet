@@ -145,9 +145,14 @@ fn Timeline.unlink(edit self, sender: Id, receiver: Id) {
   @clocks[sender].listeners.swap_remove(receiver)
 }
 
-pub fn Timeline.request(edit self, id: Id, phase: Phase, time: Time) {
+pub fn Timeline.request(edit self, id: Id, phase: Phase, time: Time, lookahead: Lookahead? = none) {
   proved require phase is :awaiting_step | :awaiting_event
   proved require @clocks[id].phase is :running and time >= @clocks[id].time
+
+  if lookahead is some(changed) {
+    if changed < @clocks[id].lookahead { @clocks[id].promise_floor = @promises[id] }
+    @clocks[id].lookahead = changed
+  }
 
   @clocks[id].phase = phase
   @clocks[id].time = time
@@ -209,6 +214,9 @@ pub fn Timeline.earliest_input(self, id: Id) -> Int {
   clock = @clocks[id]
   after_grant = if clock.granted is some(granted) { granted + 1 } else { 0 }
   if clock.phase is not :awaiting_event { return after_grant }
+
+  // It keeps to its floor however soon it's woken.
+  if @promises[id] <= clock.promise_floor { return after_grant }
   max(after_grant, @promises[id] - clock.lookahead)
 }
 

@@ -52,3 +52,23 @@ test "a link's delay raises the promise of a receiver that awaits an event, and 
   timeline.request(pump, :awaiting_step, 100)
   expect timeline.promises == [105, 116]
 }
+
+test "a longer lookahead frees a listener before its own grant is made" {
+  var timeline = pump_and_tank()
+  timeline.request(tank, :awaiting_step, 50)
+  timeline.request(pump, :awaiting_step, 10, lookahead: 100)
+  expect timeline.promises == [110, 51]
+  expect timeline.clocks[tank].is_ready(timeline.promises)
+}
+
+test "a shorter lookahead counts only once it reaches past what was promised" {
+  var timeline = pump_and_tank()
+  timeline.request(pump, :awaiting_step, 1, lookahead: 2)
+  for time in 2..=4 {
+    expect timeline.promises[pump] == 5
+    expect timeline.grant_next() == pump
+    timeline.request(pump, :awaiting_step, time)
+  }
+
+  expect timeline.promises[pump] == 6
+}
