@@ -14,7 +14,10 @@ must terminate
 must only panic explicitly
 
 import ./core/inbox { Inbox, are_in_order }
-import ./core/loops { Wiring, find_loop, find_loop_through, have_no_instant_knot, is_instant_knot }
+import ./core/loops {
+  Wiring, find_loop, find_loop_through, find_loop_without_lookahead, have_no_instant_knot,
+  is_instant_knot,
+}
 import ./core/model_clock { Id, ModelClock, have_same_times }
 import ./core/progress
 import ./core/refusal
@@ -37,7 +40,8 @@ pub type Link = refusal.Link
 
 pub data Model {
   name: Text,
-  // The least delay between the model's own time and the time of a message that it sends.
+  // The least delay between the model's own time and the time of a message that it sends. A request
+  // can change it.
   lookahead: Lookahead,
   // The names of the models that may send to it with no delay.
   inputs: List<Text> = [],
@@ -91,12 +95,17 @@ pub type Coordinator<T: Owned> {
       if clock.phase is :retired { @timeline.clocks[id].phase is :retired }
     }
   }
-  // A promise never moves backward, and a lookahead never changes.
+  // A promise never moves backward.
   claim every pub method {
     every name, id in old @ids {
-      @ids.get(name) == id
-        and @timeline.promises[id] >= (old self).timeline.promises[id]
-        and @timeline.clocks[id].lookahead == (old self).timeline.clocks[id].lookahead
+      @ids.get(name) == id and @timeline.promises[id] >= (old self).timeline.promises[id]
+    }
+  }
+  // Only a request changes a lookahead, or the promise that a model is held to.
+  claim every pub method except [request_step, request_next_event] {
+    every id, clock in old @timeline.clocks {
+      @timeline.clocks[id].lookahead == clock.lookahead
+        and @timeline.clocks[id].promise_floor == clock.promise_floor
     }
   }
   // A model's last grant is remembered until its next one.
@@ -318,7 +327,8 @@ pub fn Coordinator.next_grant(edit self) -> Grant<T>? {
 }
 
 // Sends a message from a running model. Its time has to be at least the sender's last grant, plus
-// its lookahead, plus the link's delay.
+// its lookahead, plus the link's delay. A sender that has shortened its lookahead also has to keep
+// the promise that it had made.
 pub fn Coordinator.send(edit self, sender: Str, receiver: Str, time: Int, take payload: T)
     fails Refusal {
   claim succeeds == (old self).may_send(sender, receiver, time)
@@ -333,7 +343,10 @@ pub fn Coordinator.send(edit self, sender: Str, receiver: Str, time: Int, take p
   claim if fails :breaks_lookahead(early) {
     clock = @clock_of(sender)
     clock.granted is some(granted)
-      and early.earliest == min(granted + clock.lookahead + @delay(sender, receiver), end_of_time)
+      and early.earliest == min(
+        max(granted + clock.lookahead, clock.promise_floor) + @delay(sender, receiver),
+        end_of_time,
+      )
       and time < early.earliest
   }
 
@@ -364,9 +377,16 @@ pub fn Coordinator.send(edit self, sender: Str, receiver: Str, time: Int, take p
   @inboxes[to].add(Message { time, sender, payload })
 }
 
-// Asks for a grant of exactly this time, whatever messages arrive on the way.
-pub fn Coordinator.request_step(edit self, model: Str, to: Int) fails Refusal {
-  claim succeeds == (old self).may_request(model, to)
+// Asks for a grant of exactly this time, whatever messages arrive on the way. A new lookahead
+// counts at once, but a shorter one doesn't take back what the model has already promised.
+pub fn Coordinator.request_step(edit self, model: Str, to: Int, lookahead: Lookahead? = none)
+    fails Refusal {
+  claim (succeeds or fails :zero_lookahead_loop(_)) == (old self).may_request(model, to)
+  claim if fails :zero_lookahead_loop(names) {
+    lookahead == 0 and @is_loop_without_lookahead(model, names)
+  }
+
+  claim if succeeds { @takes_lookahead(old self, model, lookahead) }
   claim if fails { identical(self, old self) }
   claim if succeeds { @keeps_other_times(old self, model) }
   claim if succeeds {
@@ -374,13 +394,25 @@ pub fn Coordinator.request_step(edit self, model: Str, to: Int) fails Refusal {
   }
 
   id = @requester_id(model, to)
-  @timeline.request(id, :awaiting_step, to)
+  @check_lookahead(id, lookahead)
+  @timeline.request(id, :awaiting_step, to, lookahead)
 }
 
 // Asks for a grant at the time of the model's next message, or at `until` if none comes sooner.
-// That's the time of its own next event, or the end of the run if it only reacts to others.
-pub fn Coordinator.request_next_event(edit self, model: Str, until: Int) fails Refusal {
-  claim succeeds == (old self).may_request(model, until)
+// That's the time of its own next event, or the end of the run if it only reacts to others. A new
+// lookahead counts as it does in `request_step`.
+pub fn Coordinator.request_next_event(
+  edit self,
+  model: Str,
+  until: Int,
+  lookahead: Lookahead? = none,
+) fails Refusal {
+  claim (succeeds or fails :zero_lookahead_loop(_)) == (old self).may_request(model, until)
+  claim if fails :zero_lookahead_loop(names) {
+    lookahead == 0 and @is_loop_without_lookahead(model, names)
+  }
+
+  claim if succeeds { @takes_lookahead(old self, model, lookahead) }
   claim if fails { identical(self, old self) }
   claim if succeeds { @keeps_other_times(old self, model) }
   claim if succeeds {
@@ -392,7 +424,9 @@ pub fn Coordinator.request_next_event(edit self, model: Str, until: Int) fails R
   }
 
   id = @requester_id(model, until)
-  @timeline.request(id, :awaiting_event, min(until, @inboxes[id].earliest_time() else until))
+  @check_lookahead(id, lookahead)
+  time = min(until, @inboxes[id].earliest_time() else until)
+  @timeline.request(id, :awaiting_event, time, lookahead)
 }
 
 // Says what a model is doing. A wait names the input whose link has promised least.
@@ -445,17 +479,16 @@ pub fn Coordinator.promise(self, model: Str) -> Int fails Refusal {
   claim if succeeds { result == @timeline.promises[@ids[model]] }
 
   // It's a lookahead after the soonest that the model could act, which is sooner than its own time
-  // only if an input could wake it.
+  // only if an input could wake it. It's later than that only while it's held at its floor.
   claim if succeeds {
     clock = @clock_of(model)
     wake = result - clock.lookahead
     match clock.phase {
       :retired => result == end_of_time
-      :running | :awaiting_step => wake == clock.time
-      :awaiting_event => wake <= clock.time
-        and (every input, delay in clock.inputs { wake <= @timeline.promises[input] + delay })
-        and (wake == clock.time
-          or any input, delay in clock.inputs { wake == @timeline.promises[input] + delay })
+      :running | :awaiting_step => result == max(clock.time + clock.lookahead, clock.promise_floor)
+      :awaiting_event => result >= clock.promise_floor
+        and @could_wake_by(model, wake)
+        and (result == clock.promise_floor or not @could_wake_by(model, wake - 1))
     }
   }
 
@@ -539,6 +572,14 @@ fn Coordinator.requester_id(self, model: Str, time: Int) -> Id fails Refusal {
 
   if time > max_time { fail :past_max_time(time) }
   id
+}
+
+fn Coordinator.check_lookahead(self, id: Id, lookahead: Lookahead?) fails Refusal {
+  proved require id < @names.size
+
+  if lookahead == 0 and find_loop_without_lookahead(@timeline.clocks, id) is some(ids) {
+    fail :zero_lookahead_loop(ids.map(member => @names[member]))
+  }
 }
 
 // The claims above are written in these terms.
@@ -668,6 +709,7 @@ spec fn Coordinator.is_newcomer(self, model: Model) -> Bool {
 
 spec fn is_fresh(clock: ModelClock, model: Model) -> Bool {
   clock.lookahead == model.lookahead
+    and clock.promise_floor == 0
     and clock.time == model.start
     and clock.phase is :awaiting_step
     and clock.granted is none
@@ -681,6 +723,7 @@ spec fn Coordinator.may_send(self, sender: Str, receiver: Str, time: Int) -> Boo
     and to.inputs.get(@ids[sender]) is some(delay)
     and from.granted is some(granted)
     and granted + from.lookahead + delay <= time <= max_time
+    and from.promise_floor + delay <= time
 }
 
 spec fn Coordinator.may_connect(self, sender: Str, receiver: Str, delay: Delay) -> Bool {
@@ -709,6 +752,37 @@ spec fn Coordinator.is_loop_with_link(self, sender: Str, receiver: Str, names: [
       input = name_before(names, i)
       @delay_of(@ids[input], @ids[name]) == 0 or (input == sender and name == receiver)
     }
+}
+
+// Each of the named models has the one before it as an input with no delay, and none but this one
+// has any lookahead.
+spec fn Coordinator.is_loop_without_lookahead(self, model: Str, names: [Text]) -> Bool {
+  names.size > 0
+    and (every name in names {
+      @ids.has(name) and (name == model or @clock_of(name).lookahead == 0)
+    })
+    and every i, name in names { @delay_of(@ids[name_before(names, i)], @ids[name]) == 0 }
+}
+
+// The model has the lookahead that it gave, if any. A shorter one holds it to what it had promised.
+spec fn Coordinator.takes_lookahead(
+  self,
+  before: Coordinator<T>,
+  model: Str,
+  lookahead: Lookahead?,
+) -> Bool {
+  (was, now) = (before.clock_of(model), @clock_of(model))
+  promised = before.timeline.promises[@ids[model]]
+  now.lookahead == (lookahead else was.lookahead)
+    and now.promise_floor
+      == if now.lookahead < was.lookahead { promised } else { was.promise_floor }
+}
+
+// Whether a model that awaits an event is due by this time, or a link could bring one by then.
+spec fn Coordinator.could_wake_by(self, model: Str, time: Int) -> Bool {
+  clock = @clock_of(model)
+  clock.time <= time
+    or any input, delay in clock.inputs { @timeline.promises[input] + delay <= time }
 }
 
 spec fn Coordinator.may_request(self, model: Str, time: Int) -> Bool {

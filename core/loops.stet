@@ -56,6 +56,19 @@ pub spec fn feeds_with_link(
     and (clocks[to].inputs.get(from) == 0 or (from == sender and to == receiver))
 }
 
+// The same, once one model has given up its lookahead.
+pub spec fn is_knot_without_lookahead(clocks: [ModelClock], model: Id, group: [Id]) -> Bool {
+  group.size > 0 and every id in group {
+    any input in group { feeds_without_lookahead(clocks, model, input, id) }
+  }
+}
+
+pub spec fn feeds_without_lookahead(clocks: [ModelClock], model: Id, from: Id, to: Id) -> Bool {
+  to < clocks.size
+    and (to == model or clocks[to].lookahead == 0)
+    and clocks[to].inputs.get(from) == 0
+}
+
 pub fn find_loop(wiring: Wiring) -> List<Id>? {
   claim if result is some(ids) {
     is_loop(wiring, ids)
@@ -126,10 +139,29 @@ pub fn find_loop_through(clocks: [ModelClock], sender: Id, receiver: Id) -> List
   find_loop(wiring)
 }
 
+// Finds a loop whose total would be zero if this model gave up its lookahead.
+pub fn find_loop_without_lookahead(clocks: [ModelClock], model: Id) -> List<Id>? {
+  proved require model < clocks.size and links_agree(clocks) and have_no_instant_knot(clocks)
+  claim if result is some(ids) {
+    ids.size > 0
+      and (every id in ids { id < clocks.size })
+      and (every i in 1..ids.size { feeds_without_lookahead(clocks, model, ids[i - 1], ids[i]) })
+      and feeds_without_lookahead(clocks, model, ids[ids.size - 1], ids[0])
+  } else {
+    every group: List<Id> { not is_knot_without_lookahead(clocks, model, group) }
+  }
+
+  // A model that gives 0 with every request shouldn't pay for a search each time.
+  if clocks[model].lookahead == 0 { return none }
+
+  wiring = wiring_downstream(clocks, model)
+  find_loop(wiring)
+}
+
 // A model, and all those that it reaches through listeners with no lookahead and no delay.
 fn wiring_downstream(clocks: [ModelClock], start: Id) -> Wiring {
-  proved require links_agree(clocks) and start < clocks.size and clocks[start].lookahead == 0
-  claim result.has(start) and is_instant_part(clocks, result)
+  proved require links_agree(clocks) and start < clocks.size
+  claim result.has(start) and is_instant_part(clocks, start, result)
   claim every id, _ in result {
     every listener, delay in clocks[id].listeners {
       delay > 0 or clocks[listener].lookahead > 0 or result.has(listener)
@@ -138,8 +170,8 @@ fn wiring_downstream(clocks: [ModelClock], start: Id) -> Wiring {
 
   var wiring = Wiring(), pending: List<Id> = [start]
   while pending.pop() is some(id) {
-    invariant is_instant_part(clocks, wiring) and (wiring.has(start) or pending.has(start))
-    invariant every next in pending { next < clocks.size and clocks[next].lookahead == 0 }
+    invariant is_instant_part(clocks, start, wiring) and (wiring.has(start) or pending.has(start))
+    invariant every next in pending { is_start_or_instant(clocks, start, next) }
     invariant every done, _ in wiring {
       every next, delay in clocks[done].listeners {
         delay > 0 or clocks[next].lookahead > 0 or wiring.has(next) or pending.has(next)
@@ -156,7 +188,7 @@ fn wiring_downstream(clocks: [ModelClock], start: Id) -> Wiring {
     spec before = pending
     listeners = clocks[id].listeners
     for listener, delay in listeners {
-      invariant every next in pending { next < clocks.size and clocks[next].lookahead == 0 }
+      invariant every next in pending { is_start_or_instant(clocks, start, next) }
       invariant every next in before { pending.has(next) }
       invariant every next, its_delay in listeners {
         its_delay > 0 or clocks[next].lookahead > 0 or _rest.has(next) or pending.has(next)
@@ -169,11 +201,14 @@ fn wiring_downstream(clocks: [ModelClock], start: Id) -> Wiring {
   wiring
 }
 
-// The wiring has some of the models with no lookahead, and just their inputs with no delay.
-spec fn is_instant_part(clocks: [ModelClock], wiring: Wiring) -> Bool {
+spec fn is_start_or_instant(clocks: [ModelClock], start: Id, id: Id) -> Bool {
+  id < clocks.size and (id == start or clocks[id].lookahead == 0)
+}
+
+// The wiring has some of those models, and just their inputs with no delay.
+spec fn is_instant_part(clocks: [ModelClock], start: Id, wiring: Wiring) -> Bool {
   every id, inputs in wiring {
-    id < clocks.size
-      and clocks[id].lookahead == 0
+    is_start_or_instant(clocks, start, id)
       and every input: Id { inputs.has(input) == (clocks[id].inputs.get(input) == 0) }
   }
 }

@@ -1,4 +1,4 @@
-import timegrant { Coordinator, Input, Model, Time }
+import timegrant { Coordinator, Input, Lookahead, Model, Time }
 
 // Collects every grant that's ready, and writes them as in "pump 5, tank 10 (open shut)", with each
 // one's payloads in the parentheses.
@@ -22,9 +22,9 @@ pub fn started(models: [Model]) -> Coordinator<Text> {
 }
 
 // The pump feeds the tank, and both are running at time 0.
-pub fn pump_and_tank() -> Coordinator<Text> {
+pub fn pump_and_tank(pump_lookahead: Lookahead = 5) -> Coordinator<Text> {
   started([
-    Model { name: "pump", lookahead: 5 },
+    Model { name: "pump", lookahead: pump_lookahead },
     Model { name: "tank", lookahead: 1, inputs: ["pump"] },
   ])
 }

@@ -1,4 +1,5 @@
-import ./helpers { pump_and_tank }
+import timegrant { Coordinator, EarlySend, Input, Lookahead, Model, Wait, end_of_time, max_time }
+import ./helpers { grants, pump_and_tank, started }
 
 test "asking for a lookahead is refused unless the model is live" {
   var plant = pump_and_tank()
@@ -8,4 +9,112 @@ test "asking for a lookahead is refused unless the model is live" {
 
   _ = plant.retire("pump")
   expect plant.lookahead("pump") fails :retired("pump")
+}
+
+// A send to the tank is refused for the tick before this time, and accepted for the time itself.
+fn expect_earliest_send(edit plant: Coordinator<Text>, sender: Str, time: Int) {
+  var earliest: Int? = none
+  plant.send(sender, "tank", time - 1, "early") catch :breaks_lookahead(early) {
+    earliest = early.earliest
+  }
+
+  expect earliest == time
+  plant.send(sender, "tank", time, "water")
+}
+
+test "a model that settles down frees its listener at once, and keeps its new lookahead" {
+  var plant = pump_and_tank(pump_lookahead: 1)
+  plant.request_step("tank", 50)
+  expect plant.status("tank") == :waiting(Wait { time: 50, neighbor: "pump", promise: 1 })
+
+  plant.request_step("pump", 10, lookahead: 100)
+  expect plant.lookahead("pump") == 100 and plant.promise("pump") == 110
+  expect plant.status("tank") == :ready(50)
+  expect grants(edit plant) == "pump 10, tank 50"
+  expect_earliest_send(edit plant, "pump", 110)
+
+  plant.request_step("pump", 20)
+  expect plant.promise("pump") == 120
+}
+
+test "a model in a transient can send sooner after its grant" {
+  var plant = pump_and_tank(pump_lookahead: 10)
+  plant.request_step("pump", 30, lookahead: 2)
+  expect plant.promise("pump") == 32
+  plant.request_step("tank", 32)
+  expect plant.status("tank") == :waiting(Wait { time: 32, neighbor: "pump", promise: 32 })
+
+  expect grants(edit plant) == "pump 30"
+  expect_earliest_send(edit plant, "pump", 32)
+  plant.request_step("pump", 31)
+  expect grants(edit plant) == "pump 31, tank 32 (water)"
+}
+
+fn source_valve_and_tank(valve_lookahead: Lookahead) -> Coordinator<Text> {
+  started([
+    Model { name: "source", lookahead: 1 },
+    Model {
+      name: "valve",
+      lookahead: valve_lookahead,
+      delayed_inputs: [Input { name: "source", delay: 10 }],
+    },
+    Model { name: "tank", lookahead: 1, delayed_inputs: [Input { name: "valve", delay: 5 }] },
+  ])
+}
+
+test "a model that awaits an event promises its new lookahead after it could be woken" {
+  var plant = source_valve_and_tank(valve_lookahead: 2)
+  plant.request_next_event("valve", until: 100, lookahead: 20)
+  expect plant.promise("valve") == 31
+  plant.request_step("tank", 35)
+  expect grants(edit plant) == "tank 35"
+  plant.request_step("tank", 36)
+  expect plant.status("tank") == :waiting(Wait { time: 36, neighbor: "valve", promise: 36 })
+  expect plant.delay("valve", "tank") == 5
+}
+
+test "a message that's on its way keeps its time" {
+  var plant = pump_and_tank(pump_lookahead: 1)
+  plant.send("pump", "tank", 1, "water")
+  plant.request_step("pump", 10, lookahead: 100)
+  plant.request_next_event("tank", until: 50)
+  expect grants(edit plant) == "tank 1 (water), pump 10"
+}
+
+test "a refused request leaves the lookahead as it was" {
+  var plant = started([Model { name: "pump", lookahead: 3, start: 10 }])
+  expect plant.request_step("pump", 9, lookahead: 50) fails :cannot_rewind(_)
+  expect plant.request_next_event("pump", max_time + 1, lookahead: 50) fails :past_max_time(_)
+  expect plant.lookahead("pump") == 3 and plant.promise("pump") == 13
+
+  plant.request_step("pump", 20, lookahead: 5)
+  expect plant.request_step("pump", 20, lookahead: 7) fails :still_waiting("pump")
+  expect plant.lookahead("pump") == 5
+
+  _ = plant.retire("pump")
+  expect plant.lookahead("pump") fails :retired("pump")
+}
+
+test "the largest lookahead can be given with a step to the last time" {
+  var plant = pump_and_tank(pump_lookahead: 1)
+  plant.request_step("pump", max_time, lookahead: max_time)
+  expect plant.promise("pump") == end_of_time - 1
+  plant.request_step("tank", max_time)
+  expect grants(edit plant) == "pump {max_time}, tank {max_time}"
+}
+
+test "whichever model would give up the last of a loop's lookahead is refused" {
+  var plant = pump_and_tank()
+  plant.connect("tank", "pump")
+  (first, last) = each(("pump", "tank"), ("tank", "pump"))
+  plant.request_step(first, 10, lookahead: 0)
+
+  before = (plant.lookahead(last), plant.promise(last), plant.status(last))
+  expect plant.request_step(last, 10, lookahead: 0) fails :zero_lookahead_loop([_, _])
+  expect plant.request_next_event(last, 10, lookahead: 0) fails :zero_lookahead_loop([_, _])
+  expect plant.request_step(last, -1, lookahead: 0) fails :cannot_rewind(_)
+  expect (plant.lookahead(last), plant.promise(last), plant.status(last)) == before
+
+  plant.request_step(last, 10)
+  expect grants(edit plant) == "{first} 10"
 }
