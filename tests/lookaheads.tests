@@ -1,4 +1,6 @@
-import timegrant { Coordinator, EarlySend, Input, Lookahead, Model, Wait, end_of_time, max_time }
+import sim
+import tasks
+import timegrant { Coordinator, Input, Lookahead, Model, Refusal, Wait, end_of_time, max_time }
 import ./helpers { grants, pump_and_tank, started }
 
 test "asking for a lookahead is refused unless the model is live" {
@@ -117,4 +119,77 @@ test "whichever model would give up the last of a loop's lookahead is refused" {
 
   plant.request_step(last, 10)
   expect grants(edit plant) == "{first} 10"
+}
+
+test "a shorter lookahead can't put a message in a listener's past" {
+  var plant = pump_and_tank(pump_lookahead: 100)
+  plant.request_step("tank", 99)
+  expect grants(edit plant) == "tank 99"
+
+  plant.request_step("pump", 10, lookahead: 1)
+  expect plant.lookahead("pump") == 1 and plant.promise("pump") == 100
+  expect grants(edit plant) == "pump 10"
+  expect_earliest_send(edit plant, "pump", 100)
+
+  // Changing it again doesn't shake off the promise.
+  plant.request_step("pump", 20, lookahead: each(0, 1, 2))
+  expect grants(edit plant) == "pump 20"
+  expect_earliest_send(edit plant, "pump", 100)
+
+  plant.request_step("pump", 100, lookahead: 1)
+  expect grants(edit plant) == "pump 100"
+  expect_earliest_send(edit plant, "pump", 101)
+}
+
+test "a model that's woken soon after it shortened its lookahead keeps its promise" {
+  var plant = source_valve_and_tank(valve_lookahead: 50)
+  plant.request_next_event("valve", until: 100, lookahead: 2)
+  expect plant.promise("valve") == 50
+
+  plant.send("source", "valve", 11, "open")
+  plant.request_step("source", 200)
+  expect grants(edit plant) == "valve 11 (open), source 200"
+  expect_earliest_send(edit plant, "valve", 55)
+}
+
+test "a model that's held to a promise can take any input that's after its last grant" {
+  var plant = started([
+    Model { name: "tank", lookahead: each(100, max_time), start: 10 },
+    Model { name: "rain", lookahead: 1 },
+  ])
+
+  plant.request_next_event("tank", until: 50, lookahead: 1)
+  promise = plant.promise("tank")
+  expect plant.earliest_input("tank") == 11
+  expect plant.connect("rain", "tank", delay: 9) fails :sender_behind(_)
+  plant.connect("rain", "tank", delay: 10)
+  expect plant.promise("tank") == promise
+}
+
+test "a quiet loop reaches a distant event at once, while one of its models is held to a promise" {
+  var plant = pump_and_tank(pump_lookahead: max_time / 2)
+  plant.connect("tank", "pump")
+  plant.request_next_event("tank", until: max_time, lookahead: 0)
+  plant.request_next_event("pump", until: max_time - 10, lookahead: 1)
+  expect grants(edit plant) == "pump {max_time - 10}"
+}
+
+fn does_panic(call: fn() fails Refusal) -> Bool {
+  tasks.isolated(() => call()) catch tasks.StopReport(_) { return true }
+  false
+}
+
+test "a lookahead that's out of range panics, as it does at setup" {
+  sim.allow_panics(3)
+  (lookahead, is_bad) = each((-1, true), (0, false), (max_time, false), (max_time + 1, true))
+  expect does_panic(() => { _ = Model { name: "pump", lookahead } }) == is_bad
+  expect is_bad == does_panic(() => {
+    var plant = pump_and_tank()
+    plant.request_step("pump", 10, lookahead)
+  })
+
+  expect is_bad == does_panic(() => {
+    var plant = pump_and_tank()
+    plant.request_next_event("pump", 10, lookahead)
+  })
 }
