@@ -1,6 +1,6 @@
 import random { Rng }
 import timegrant { Coordinator, Delay, Input, Lookahead, Model, Refusal }
-import ./helpers { declared_inputs, grants }
+import ./helpers { declared_inputs, grants, started }
 
 fn control_loop(plant_lookahead: Lookahead) -> List<Model> {
   [
@@ -100,6 +100,28 @@ test "of all ways to link three models with no lookahead, just those with such a
   }
 }
 
+test "however three models are linked, just the requests that leave such a loop are refused" {
+  set_time_limit(120s)
+  names: List<Text> = ["a", "b", "c"]
+  for wiring in 0..3.pow(9) {
+    // The digits are as above.
+    var models = names.map(name => Model { name, lookahead: 1 })
+    for link in 0..9 {
+      delay: Delay = wiring / 3.pow(link) % 3
+      if delay < 2 {
+        models[link % 3].delayed_inputs.push(Input { name: names[link / 3], delay })
+      }
+    }
+
+    var plant = started(models)
+    for index, name in names {
+      models[index].lookahead = 0
+      expect_loop_verdict(models, () => plant.request_step(name, 1, lookahead: 0))
+      if has_instant_loop(models) { models[index].lookahead = 1 }
+    }
+  }
+}
+
 // Most have no lookahead, and they have about one input each, so loops of any length turn up.
 fn random_newcomers(edit rng: Rng, present: [Model]) -> List<Model> {
   new_names = List.filled_by(rng.between(1, 8), index => "m{present.size + index}")
@@ -145,6 +167,18 @@ test "a loop of 20,000 models is found at setup and by connect, until one of the
 
   chain[0].inputs.push(last)
   expect reported_loop(() => { _ = Coordinator<Text>.new(chain) }) == names
+}
+
+test "a loop of 20,000 models is found when the last of its lookahead would go" {
+  names = List.filled_by(20_000, index => "m{index}")
+  var plant = started(List.filled_by(names.size, index => Model {
+    name: names[index],
+    lookahead: if index == 0 { 1 } else { 0 },
+    inputs: [names[(index + names.size - 1) % names.size]],
+    start: index,
+  }))
+
+  expect reported_loop(() => plant.request_next_event("m0", until: 10, lookahead: 0)) == names
 }
 
 test "a search for loops doesn't follow each of 2^100 paths" {

@@ -14,11 +14,13 @@ table Scale  | origin: Time  | units: List<Int> {
 }
 
 type Links = instant | delayed
+type Lookaheads = fixed | changing
 
 type Trial {
   rng: Rng,
   scale: Scale,
   links: Links,
+  lookaheads: Lookaheads,
   real: Coordinator<Int>,
   plain: Reference,
   // These two are what the real one has said so far. They check it without the Reference.
@@ -26,6 +28,8 @@ type Trial {
   promised: Map<Text, Int> = Map(),
   deliveries: Int = 0,
   deliveries_at_max_time: Int = 0,
+  // The grants after which a model was held to a promise from before it shortened its lookahead.
+  held_grants: Int = 0,
 }
 
 fn accepts(call: fn() fails Refusal) -> Bool {
@@ -45,13 +49,21 @@ fn Trial.pick_unit(edit self) -> Int { @scale.units[@rng.below(@scale.units.size
 // It's a few units from the model's last grant plus the delay, so that ties are common, and
 // sometimes before it. One that would be out of range is the last time, or the tick after that.
 fn Trial.pick_time(edit self, name: Str, delay: Delay = 0) -> Int {
+  @pick_time_after(@granted.get(name) else @scale.origin, delay)
+}
+
+fn Trial.pick_time_after(edit self, base: Int, delay: Delay) -> Int {
   reach = if @rng.chance(0.2) { 40 } else { 5 }
   offset = i128(@rng.between(-1, reach)) * @pick_unit()
-  time = offset + delay + (@granted.get(name) else @scale.origin)
+  time = offset + delay + base
   if time > max_time { max_time + @rng.below(2) } else { Int(max(time, 0)) }
 }
 
 fn Trial.pick_lookahead(edit self) -> Lookahead { @rng.below(4) * @pick_unit() }
+
+fn Trial.pick_new_lookahead(edit self) -> Lookahead? {
+  if @lookaheads is :changing and @rng.chance(0.6) { @pick_lookahead() } else { none }
+}
 
 fn Trial.pick_delay(edit self) -> Delay {
   if @links is :delayed { @pick_lookahead() } else { 0 }
@@ -103,7 +115,16 @@ fn Trial.send(edit self, payload: Int) {
   }
 
   delay = @real.delay(sender, receiver) catch _ { 0 }  // With no link, any time is refused.
-  time = @pick_time(sender, delay)
+
+  // A promise that the sender is held to can be far past its last grant.
+  time = if @lookaheads is :changing
+      and @rng.chance(0.5)
+      and @promised.get(sender) is some(promise) {
+    @pick_time_after(promise, delay)
+  } else {
+    @pick_time(sender, delay)
+  }
+
   is_accepted = accepts(() => @real.send(sender, receiver, time, payload))
   expect is_accepted == @plain.send(sender, receiver, time, payload)
   if is_accepted {
@@ -114,11 +135,16 @@ fn Trial.send(edit self, payload: Int) {
 fn Trial.request(edit self, is_step: Bool) {
   name = @pick_name()
   time = @pick_time(name)
+  lookahead = @pick_new_lookahead()
   is_accepted = accepts(() => {
-    if is_step { @real.request_step(name, time) } else { @real.request_next_event(name, time) }
+    if is_step {
+      @real.request_step(name, time, lookahead)
+    } else {
+      @real.request_next_event(name, time, lookahead)
+    }
   })
 
-  expect is_accepted == @plain.request(name, time, is_step)
+  expect is_accepted == @plain.request(name, time, is_step, lookahead)
 }
 
 fn Trial.next_grant(edit self) {
@@ -132,11 +158,13 @@ fn Trial.next_grant(edit self) {
   @granted[grant.model] = grant.time
   @deliveries += grant.messages.size
   @deliveries_at_max_time += grant.messages.count(message => message.time == max_time)
+  if @real.promise(grant.model) > grant.time + @real.lookahead(grant.model) { @held_grants += 1 }
 }
 
 fn Trial.check_every_model(edit self) {
   for name, member in @plain.members {
     expect @real.status(name) == @plain.status(name)
+    if @plain.is_live(name) { expect @real.lookahead(name) == member.lookahead }
     expect @real.listeners(name) == @plain.listeners(name)
     for listener in @plain.listeners(name) {
       expect @real.delay(name, listener) == @plain.members[listener].inputs[name]
@@ -155,9 +183,17 @@ fn Trial.check_every_model(edit self) {
   }
 }
 
-fn run_trial(seed: Int, scale: Scale, links: Links) -> Trial {
+fn run_trial(seed: Int, scale: Scale, links: Links, lookaheads: Lookaheads) -> Trial {
   plain = Reference { skips_gaps: scale is :mixed }
-  var trial = Trial { rng: random.new(seed), scale, links, real: Coordinator<Int>.new([]), plain }
+  var trial = Trial {
+    rng: random.new(seed),
+    scale,
+    links,
+    lookaheads,
+    real: Coordinator<Int>.new([]),
+    plain,
+  }
+
   while trial.plain.members.size < 3 { trial.admit() }
   for call in 0..500 {
     trial.check_every_model()
@@ -178,32 +214,35 @@ fn run_trial(seed: Int, scale: Scale, links: Links) -> Trial {
 test "any run of calls keeps the rules, and agrees with classic null messages" {
   set_time_limit(120s)
   links = each(Links.all)
-  var deliveries = 0
-  for seed in 0..300 { deliveries += run_trial(seed, :small, links).deliveries }
+  lookaheads = each(Lookaheads.all)
+  trials = List.filled_by(300, seed => run_trial(seed, :small, links, lookaheads))
 
   // Runs in which nearly every call was refused would show little.
-  expect deliveries > 3000
+  expect trials.sum(trial => trial.deliveries) > 3000
+  held_grants = trials.sum(trial => trial.held_grants)
+  expect if lookaheads is :fixed { held_grants == 0 } else { held_grants > 300 }
 }
 
 test "so does a run that reaches the last time, or has huge lookaheads" {
   set_time_limit(120s)
   scale = each(Scale.last_ticks, :huge, :mixed)
   links = each(Links.all)
-  trials = List.filled_by(300, seed => run_trial(seed, scale, links))
+  lookaheads = each(Lookaheads.all)
+  trials = List.filled_by(300, seed => run_trial(seed, scale, links, lookaheads))
   expect trials.sum(trial => trial.deliveries) > 2000
   expect trials.sum(trial => trial.deliveries_at_max_time) > 50
 }
 
 // These seeds change with each `stet test --for`.
-test "so does a run from any seed" (seed: Int, scale: Scale, links: Links) {
+test "so does a run from any seed" (seed: Int, scale: Scale, links: Links, lookaheads: Lookaheads) {
   set_time_limit(120s)
-  var trial = run_trial(seed, scale, links)
+  var trial = run_trial(seed, scale, links, lookaheads)
   trial.check_every_model()
 }
 
 test "after any run, a newcomer that starts at a model's earliest input can feed it" {
   set_time_limit(120s)
-  var trial = run_trial(each(0..50), each(Scale.all), each(Links.all))
+  var trial = run_trial(each(0..50), each(Scale.all), each(Links.all), each(Lookaheads.all))
   for name in trial.plain.members.keys() {
     if not trial.plain.is_live(name) {
       expect trial.real.earliest_input(name) fails :retired(_)

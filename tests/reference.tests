@@ -1,7 +1,9 @@
 // A slow, plain coordinator to compare the real one with. It shares only the package's data types.
 // It raises promises by classic null messages, a lookahead at a time, and searches for all else.
 
-import timegrant { Delay, Grant, Message, Model, Status, Time, Wait, end_of_time, max_time }
+import timegrant {
+  Delay, Grant, Lookahead, Message, Model, Status, Time, Wait, end_of_time, max_time,
+}
 import ./helpers { declared_inputs }
 
 pub type State = running | step(Time) | next_event(Time) | retired
@@ -12,6 +14,8 @@ pub data Member {
   state: State,
   granted: Int = -1,
   promise: Int = 0,
+  // The furthest that its lookahead has reached from any of its grants.
+  reach: Int = 0,
   mail: List<Message<Int>> = [],
 }
 
@@ -69,13 +73,27 @@ pub fn Reference.send(edit self, sender: Str, receiver: Str, time: Int, payload:
     return false
   }
 
+  if time - delay < @members[sender].promise { return false }
   @members[receiver].mail.push(Message { time, sender, payload })
   @members[receiver].mail.sort_by(each => (each.time, each.sender[..]))
   true
 }
 
-pub fn Reference.request(edit self, name: Str, time: Int, is_step: Bool) -> Bool {
+pub fn Reference.request(
+  edit self,
+  name: Str,
+  time: Int,
+  is_step: Bool,
+  lookahead: Lookahead?,
+) -> Bool {
   if not @is_running(name) or time < @members[name].granted or time > max_time { return false }
+  if lookahead is some(changed) {
+    var next = copy self
+    next.members[name].lookahead = changed
+    if next.has_zero_loop() { return false }
+    self = next
+  }
+
   @members[name].state = if is_step { :step(time) } else { :next_event(time) }
   @send_null_messages()
   true
@@ -90,6 +108,7 @@ pub fn Reference.next_grant(edit self) -> Grant<Int>? {
   member.mail.retain(message => message.time > time)
   member.state = :running
   member.granted = time
+  member.reach = max(member.reach, time + member.lookahead)
   Grant { model, time, messages }
 }
 
@@ -139,12 +158,12 @@ fn Reference.justified_promise(self, name: Str) -> Int {
   member = @members[name]
   match member.state {
     :retired => end_of_time
-    :running => member.granted + member.lookahead
-    :step(time) => time + member.lookahead
+    :running => member.reach
+    :step(time) => max(time + member.lookahead, member.reach)
     :next_event(_) => {
       var wake: Int = member.due()
       for input, _ in member.inputs { wake = min(wake, @link_promise(input, name)) }
-      wake + member.lookahead
+      max(wake + member.lookahead, member.reach)
     }
   }
 }

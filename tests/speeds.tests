@@ -1,7 +1,7 @@
 // Runs whole simulations in which several models hold grants at once, and their calls interleave.
 
 import random { Rng }
-import timegrant { Coordinator, Delay, Grant, Input, Model, Time }
+import timegrant { Coordinator, Delay, Grant, Input, Lookahead, Model, Time }
 import ./helpers { declared_inputs }
 
 const end_of_run = 60
@@ -9,7 +9,8 @@ const names: List<Text> = ["a", "b", "c", "d", "e"]
 
 data Listener { name: Text, delay: Delay }
 data Outgoing { receiver: Text, time: Time, payload: Int }
-type Call = send(Outgoing) | step(Time) | next_event(Time) | retire
+data Request { time: Time, lookahead: Lookahead? }
+type Call = send(Outgoing) | step(Request) | next_event(Request) | retire
 
 // Either all the models retire at the end of the run, or each does at a time of its own.
 type Ending = together | staggered
@@ -26,16 +27,18 @@ type Simulator {
   model: Model,
   rng: Rng,
   retires_at: Time,
+  changes_lookahead: Bool,
   history: List<Grant<Int>> = [],
   calls: Deque<Call> = Deque(),
 }
 
-fn Simulator.plan_calls(edit self, grant: Grant<Int>, listeners: [Listener]) {
+fn Simulator.plan_calls(edit self, grant: Grant<Int>, promise: Int, listeners: [Listener]) {
+  if not @changes_lookahead { expect promise == grant.time + @model.lookahead }
   @history.push(grant)
   for message in grant.messages { @rng = random.new(@rng.below(1 << 30) + message.payload) }
   for _ in 0..2 {
     Listener { name: receiver, delay } = @rng.choice(listeners) else break
-    time = grant.time + @model.lookahead + delay + @rng.below(3)
+    time = promise + delay + @rng.below(3)
     if time <= end_of_run {
       @calls.push_back(:send(Outgoing { receiver, time, payload: @rng.below(1 << 30) }))
     }
@@ -43,7 +46,17 @@ fn Simulator.plan_calls(edit self, grant: Grant<Int>, listeners: [Listener]) {
 
   if grant.time == @retires_at { return @calls.push_back(:retire) }
   next = min(grant.time + @rng.between(1, 9), @retires_at)
-  @calls.push_back(if @rng.chance(0.3) { :step(next) } else { :next_event(next) })
+  request = Request { time: next, lookahead: @pick_new_lookahead() }
+  @calls.push_back(if @rng.chance(0.3) { :step(request) } else { :next_event(request) })
+}
+
+// Only a model that began with no lookahead goes back to none, so no request is refused for a loop.
+fn Simulator.pick_new_lookahead(edit self) -> Lookahead? {
+  if @changes_lookahead and @rng.chance(0.5) {
+    @rng.between(min(@model.lookahead, 1), 9)
+  } else {
+    none
+  }
 }
 
 // A model with no lookahead has a delay on each link from itself or a later one, so no loop's total
@@ -71,12 +84,17 @@ fn listeners_of(models: [Model], sender: Str) -> List<Listener> {
 }
 
 // `luck` decides the order of setup, and who gets to make each call.
-fn run(models: [Model], ending: Ending, edit luck: Rng) -> Outcome {
+fn run(models: [Model], ending: Ending, changes_lookahead: Bool, edit luck: Rng) -> Outcome {
   var simulators = Map<Text, Simulator>(), shuffled = copy models, in_flight = 0
   var missed = List<Int>(), refusals = 0
   for seed, model in models {
     retires_at = if ending is :together { end_of_run } else { end_of_run - 7 * seed }
-    simulators[model.name] = Simulator { model, rng: random.new(seed), retires_at }
+    simulators[model.name] = Simulator {
+      model,
+      rng: random.new(seed),
+      retires_at,
+      changes_lookahead,
+    }
   }
 
   luck.shuffle(edit shuffled)
@@ -84,7 +102,8 @@ fn run(models: [Model], ending: Ending, edit luck: Rng) -> Outcome {
   var coordinator = Coordinator<Int>.new(shuffled)
   loop {
     while coordinator.next_grant() is some(grant) {
-      simulators[grant.model].plan_calls(grant, listeners_of(models, grant.model))
+      promise = coordinator.promise(grant.model)
+      simulators[grant.model].plan_calls(grant, promise, listeners_of(models, grant.model))
       in_flight -= grant.messages.size
     }
 
@@ -101,8 +120,8 @@ fn run(models: [Model], ending: Ending, edit luck: Rng) -> Outcome {
 
         in_flight += 1
       }
-      :step(time) => coordinator.request_step(name, time)
-      :next_event(time) => coordinator.request_next_event(name, time)
+      :step(request) => coordinator.request_step(name, request.time, request.lookahead)
+      :next_event(request) => coordinator.request_next_event(name, request.time, request.lookahead)
       :retire => {
         undelivered = coordinator.retire(name)
         missed += undelivered.map(message => message.payload)
@@ -121,21 +140,25 @@ test "a run finishes with the same grants and messages, whichever simulators are
   set_time_limit(120s)
   var rng = random.new(each(0..100))
   models = random_models(edit rng, has_delays: each(false, true))
-  first = run(models, :together, edit rng)
+  changes_lookahead = each(false, true)
+  first = run(models, :together, changes_lookahead, edit rng)
   expect first.missed.is_empty()
-  for _ in 0..5 { expect run(models, :together, edit rng) == first }
+  for _ in 0..5 {
+    expect run(models, :together, changes_lookahead, edit rng) == first
+  }
 }
 
 test "when models retire midway, speed only decides whether a message is refused or handed back" {
   set_time_limit(120s)
   has_delays = each(false, true)
+  changes_lookahead = each(false, true)
   var races = 0
   for seed in 0..100 {
     var rng = random.new(seed)
     models = random_models(edit rng, has_delays)
-    first = run(models, :staggered, edit rng)
+    first = run(models, :staggered, changes_lookahead, edit rng)
     for _ in 0..5 {
-      other = run(models, :staggered, edit rng)
+      other = run(models, :staggered, changes_lookahead, edit rng)
       expect other.histories == first.histories and other.missed == first.missed
       if other.refusals != first.refusals { races += 1 }
     }
