@@ -740,7 +740,7 @@ spec fn Coordinator.is_enough_for(self, model: Str, promise: Int) -> Bool {
   promise >= 0
     and clock.is_ahead(promise)
     and (clock.phase is not :awaiting_event
-      or promise + clock.lookahead >= @timeline.promises[@ids[model]])
+      or max(promise + clock.lookahead, clock.promise_floor) >= @timeline.promises[@ids[model]])
 }
 
 // Each of the named models has no lookahead, and has the one before it as an input with no delay,

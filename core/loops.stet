@@ -155,6 +155,30 @@ pub fn find_loop_without_lookahead(clocks: [ModelClock], model: Id) -> List<Id>?
   if clocks[model].lookahead == 0 { return none }
 
   wiring = wiring_downstream(clocks, model)
+  prove every to, _ in wiring {
+    every from, _ in wiring {
+      feeds(wiring, from, to) == feeds_without_lookahead(clocks, model, from, to)
+    }
+  }
+
+  prove every group: List<Id> {
+    if is_knot_without_lookahead(clocks, model, group) { is_knot(wiring, group) }
+  } by {
+    // Any that the model doesn't reach would have been a knot already.
+    others = group.filter(id => not wiring.has(id))
+    prove every id in others {
+      any input in others { clocks[id].inputs.get(input) == 0 }
+    } by {
+      if group.first_where(input => feeds_without_lookahead(clocks, model, input, id))
+          is some(input) {
+        prove clocks[id].inputs.get(input) == 0 and clocks[input].listeners.get(id) == 0
+      }
+    }
+
+    prove not is_instant_knot(clocks, others)
+    prove every id in group { wiring.has(id) }
+  }
+
   find_loop(wiring)
 }
 
