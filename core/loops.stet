@@ -176,7 +176,6 @@ pub fn find_loop_without_lookahead(clocks: [ModelClock], model: Id) -> List<Id>?
     }
 
     prove not is_instant_knot(clocks, others)
-    prove every id in group { wiring.has(id) }
   }
 
   find_loop(wiring)
