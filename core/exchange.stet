@@ -88,7 +88,9 @@ fn raise_dependents(clocks: [ModelClock], edit promises: List<Int>, moved: Id) -
             and promises[other] == clocks[other].promise_given(previous, listeners[other]))
       }
 
-      if promises[listener] == clocks[listener].promise_given(previous, delay) {
+      // A listener that's still held at its floor would only be lowered again.
+      if promises[listener] == clocks[listener].promise_given(previous, delay)
+          and promises[listener] < clocks[listener].promise_given(promises[id], delay) {
         pending.push(listener)
       }
     }

@@ -174,6 +174,27 @@ test "a quiet loop reaches a distant event at once, while one of its models is h
   expect grants(edit plant) == "pump {max_time - 10}"
 }
 
+test "a step doesn't visit the 10,000 models behind one that's held to a promise" {
+  names = List.filled_by(10_002, index => "m{index}")
+  var plant = started(List.filled_by(names.size, index => Model {
+    name: names[index],
+    lookahead: if index == 1 { 1_000_000 } else { 1 },
+    inputs: names[max(index - 1, 0)..index],
+  }))
+
+  for name in names[1..] {
+    plant.request_next_event(name, until: max_time, lookahead: 1)
+  }
+
+  // If each did, these would run out of time.
+  for time in 1..=100_000 {
+    plant.request_step("m0", time)
+    expect plant.next_grant()?.time == time
+  }
+
+  expect plant.promise("m10001") == 1_010_000
+}
+
 fn does_panic(call: fn() fails Refusal) -> Bool {
   tasks.isolated(() => call()) catch tasks.StopReport(_) { return true }
   false
