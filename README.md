@@ -42,18 +42,19 @@ A model takes a grant, sends its messages, and asks for its next time. Its first
 | Call | What it does |
 |-|-|
 | `next_grant()` | Returns the earliest safe grant, with the model's messages up to and including that time. They're ordered by time, then by the sender's name, then as they were sent. It returns none if nobody can advance until a running model does, or if all have retired. |
-| `send(sender, receiver, time, payload)` | Sends from a running model, for a time that's at least its last grant, plus its lookahead, plus the link's delay. An earlier one is refused, with the earliest time for that link. |
-| `request_step(model, to)` | Asks for exactly that time. |
-| `request_next_event(model, until)` | Asks for the time of the model's next message, or `until` if none comes sooner. |
+| `send(sender, receiver, time, payload)` | Sends from a running model, for a time that's at least its last grant, plus its lookahead, plus the link's delay, and that keeps the link's promise. An earlier one is refused, with the earliest time for that link. |
+| `request_step(model, to, lookahead = none)` | Asks for exactly that time. Either kind of request may give a new lookahead. |
+| `request_next_event(model, until, lookahead = none)` | Asks for the time of the model's next message, or `until` if none comes sooner. |
 | `status(model)` | Says whether it's running, ready, retired or waiting. A wait names the neighbor that's responsible, and its link's promise. |
 | `admit(models)` | Adds models midway. |
 | `connect(sender, receiver, delay = 0)` | Gives a model a new input. The new link has to promise at least `earliest_input(receiver)`, so start a newcomer there. A sender that's behind can join over a long enough link, but otherwise may never catch up with a receiver that awaits an event. To replace an input, connect the new one before you retire the old, or that receiver may promise to stay quiet up to its `until`. |
 | `earliest_input(model)` | Returns the least that a new link has to promise. It's refused once the model has been granted `max_time`, since no message can reach it after that. |
 | `retire(model)` | Takes a model out, and returns the messages that it had yet to receive. |
 | `promise(model)`, `listeners(model)` | Return its promise, which leaves out the delays of the links from it, and the models that it may send to. |
+| `lookahead(model)` | Returns the last lookahead that was accepted for it. It's refused if the model is unknown or has retired. |
 | `delay(sender, receiver)` | Returns a link's delay. It's refused if either model is unknown or has retired, or there's no such link. |
 
-A bad call fails with a `Refusal`, whose cases are in core/refusal.stet. Time is in whole ticks of a unit that you choose, from 0 to 2^62 - 1. A `Model` with a lookahead or a start outside that range panics as it's built, and so does a delay in an `Input` or a call of `connect`. So check one from a file with `Lookahead.of`, `Time.of` or `Delay.of`. A sum that's past `end_of_time`, the 2^63 - 1 that a retired model promises, is reported as that.
+A bad call fails with a `Refusal`, whose cases are in core/refusal.stet. Time is in whole ticks of a unit that you choose, from 0 to 2^62 - 1. A `Model` with a lookahead or a start outside that range panics as it's built, and so does a delay in an `Input` or a call of `connect`, or a lookahead in a request. So check one from a file with `Lookahead.of`, `Time.of` or `Delay.of`. A sum that's past `end_of_time`, the 2^63 - 1 that a retired model promises, is reported as that.
 
 ### A slow link
 
@@ -96,35 +97,63 @@ tank at 101: water pumped at 0
 
 A loop needs some lookahead or some delay, and is refused only if they total zero. Declaring or connecting a link again with the same delay changes nothing. With another, it's refused as `:conflicting_delays`, and a delay that's left out counts as 0.
 
+### Changing a lookahead
+
+Give a new `lookahead` with `request_step` or `request_next_event`, and it stays until you give another. The model's promise counts it as soon as the request is accepted, and its sends do from the grant that follows. This is examples/settling.stet.
+
+```stet
+import sim/timegrant { Coordinator, Model }
+
+fn main() {
+  var plant = Coordinator<Text>.new([Model { name: "pump", lookahead: 1 }])
+
+  for (time, lookahead) in [(10, 100), (20, 2), (110, 2)] {
+    _ = plant.next_grant()
+    plant.request_step("pump", time, lookahead: lookahead)
+    Console.print("to {time} with {plant.lookahead("pump")}: promises {plant.promise("pump")}")
+  }
+}
+```
+```text
+to 10 with 100: promises 110
+to 20 with 2: promises 110
+to 110 with 2: promises 112
+```
+
+**A shorter lookahead doesn't take a promise back.** The pump's listeners may already have been granted 109, so at 20 it's held to 110, and a send for 22 would be refused. A running model's earliest send is always for `promise(model)` plus the link's delay, so work from that if you shorten a lookahead.
+
+**A loop still needs some lookahead or delay.** A request that would leave one with a total of zero is refused as `:zero_lookahead_loop`. That goes by the other models' lookaheads at the moment of the call, so if several in one loop change to or from 0, speed can decide who's refused. To rule that out, give each loop a delay, or one model whose lookahead is never 0.
+
 ### More examples, and speed
 
 examples/heating.stet has a feedback loop, and a model that joins and leaves midway. examples/benchmark.stet times large runs. Build either as in `stet build examples/heating.stet -o tmp/heating`.
 
 With 10 models, a grant takes under 1 µs. A request costs more the more models' promises it raises: with 10,000 models, a grant took up to 4 µs with fixed steps, and up to 300 µs when all of them awaited events, or 400 µs with uneven delays. A long quiet stretch of simulated time costs nothing extra. Two other costs grow with the square of a network's size:
 - A request may look at every input of the models that it feeds. With 10,000 models feeding one that awaits events, a grant took 9 µs, and with 40,000 it took 38 µs.
-- A `connect` with no delay, between two models with no lookahead, searches all that the receiver reaches with no delay. Connecting a chain of 20,000 from its far end took 14 s, so declare such links as `inputs`, which are searched just once.
+- A `connect` with no delay, between two models with no lookahead, searches all that the receiver reaches with no delay. Connecting a chain of 20,000 from its far end took 14 s, so declare such links as `inputs`, which are searched just once. A request that changes a lookahead to 0 makes the same search from its model, and doing that all along such a chain took 16 s.
 
 ## What's proved
 
 **Safety**
 - No model receives a message at or before a time that it has already been granted, and its grants never go back. That holds through admitting, connecting and retiring.
 - A time is granted only when every link into the model has promised a later one.
-- A send is accepted exactly when it keeps the lookahead that its sender declared plus the link's delay, its time is in range, the sender is running, and the receiver has it as an input and hasn't retired. If it's refused as too early, the refusal gives the earliest time for that link.
+- A send is accepted exactly when it keeps its sender's current lookahead and any promise that the sender is held to, each plus the link's delay, its time is in range, the sender is running, and the receiver has it as an input and hasn't retired. If it's refused as too early, the refusal gives the earliest time for that link.
 - A promise never moves backward, and no accepted message is earlier than its link's promise.
 - No message is lost or repeated. Each is kept until its receiver gets a grant that covers its time, or until `retire` hands it back, and then it's gone. Both give messages in order of time, and then of the sender's name.
 - A retired model stays retired, holds no mail, and gets no more grants.
+- A lookahead changes only when its model's request is accepted, to the one that was given, and `lookahead` returns it. A model is held to a promise only by shortening its lookahead, and then to the one that it had just before that request.
 - A refused call changes nothing.
 
 **Loops and links**
-- No Coordinator ever has a loop whose lookaheads and delays total zero, whether from setup, `admit` or `connect`. When a call is refused for one, the loop that it names is one that the call would really have made, and has that total.
+- No Coordinator ever has a loop whose lookaheads and delays total zero, whether from setup, `admit`, `connect` or a new lookahead. When a call is refused for one, the loop that it names is one that the call would really have made, and has that total.
 - Apart from such a loop, setup and `admit` refuse only a name that's taken, an input that's unknown or retired, or two delays for one link. `connect` refuses only an unknown or retired model, a second delay for a link, or a link that wouldn't promise `earliest_input`, which is the least promise that keeps the receiver's last grant and its own promise safe. The delays and promises in its refusals are right.
 - `earliest_input` returns a time that's in range for a `start`. It refuses only a model that's unknown, has retired or has been granted `max_time`.
 - A model's inputs are just those that were declared or connected, less those that have retired, and `listeners` names just the models that it feeds. A link keeps the delay that it was given, and `delay` returns it.
 
 **Progress**
-- A running model's request is accepted exactly when its time is from the model's last grant to `max_time`. The grant is for that step's time, or for the model's next message or `until`, whichever is sooner. A first grant is for the model's `start`.
+- A running model's request is accepted exactly when its time is from the model's last grant to `max_time`, unless it gives a lookahead that would leave a loop with a total of zero. The grant is for that step's time, or for the model's next message or `until`, whichever is sooner. A first grant is for the model's `start`.
 - If any grant is safe, `next_grant` returns the earliest. Ties go to the model that was admitted first.
-- A model promises all that it can: its lookahead after its own time, or if it awaits an event, after the soonest that its incoming links' promises let it be woken.
+- A model promises all that it can: its lookahead after its own time, or if it awaits an event, after the soonest that its incoming links' promises let it be woken. If it's held to a later promise, it promises that.
 - The models are never all stuck: `next_grant` returns none only while some model is running, or once all have retired.
 - `status` is right. A wait names the input whose link has promised least, and gives that promise, which isn't past the time that's awaited. If that input is running, its send for that time would be accepted. No models wait for each other in a circle.
 - Every call ends. No index, sum or range check in the package's own code can fail, apart from the count that's mentioned below.
@@ -136,17 +165,17 @@ With 10 models, a grant takes under 1 µs. A request costs more the more models'
 
 ## What's checked at run time
 
-- A lookahead, a start and a delay are in range. That's checked in your code, as you build a `Model` or an `Input`, or call `connect`.
+- A lookahead, a start and a delay are in range. That's checked in your code, as you build a `Model` or an `Input`, call `connect`, or give a request a lookahead.
 - Each model's count of incoming messages is checked for overflow, which would take 2^63 of them.
 
 ## What's only tested
 
 - One sender's messages for the same time come in the order that they were sent.
-- A run gives each model the same grants and messages whichever simulators are faster. That's for models that are all there from setup, and retire at a simulated time of their own, since the moment of any other change is up to you. Speed does decide whether a message that's too late for a retiring receiver is refused or handed back.
+- A run gives each model the same grants and messages whichever simulators are faster. That's for models that are all there from setup, and retire at a simulated time of their own, since the moment of any other change is up to you. They may change their lookaheads, so long as none is refused for a loop. Speed does decide whether a message that's too late for a retiring receiver is refused or handed back.
 - The reason that a refusal gives, unless it's a loop, and that a loop names each of its models only once.
 - The models that any other refusal names, and the two delays in a refusal from setup or `admit`.
-- A long quiet stretch costs nothing extra, even in a loop whose whole total is one tick of delay.
+- A long quiet stretch costs nothing extra, even in a loop whose whole total is one tick of delay, or has a model that's held to a promise.
 - `listeners` names each model once, in the order that they were admitted.
 - A retired model leaves only a small record in memory, however many messages and links it had.
 
-Long random runs also compare the package with a plain coordinator that uses classic null messages. They use small times, times up to `max_time`, and huge lookaheads, each with and without delays of the same sizes. Those that mix tiny and huge ones use a plain search for the promises instead, since null messages would take years.
+Long random runs also compare the package with a plain coordinator that uses classic null messages. They use small times, times up to `max_time`, and huge lookaheads, each with and without delays of the same sizes, and with lookaheads that are fixed or that change. Those that mix tiny and huge ones use a plain search for the promises instead, since null messages would take years.
