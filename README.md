@@ -128,7 +128,7 @@ to 110 with 2: promises 112
 
 examples/heating.stet has a feedback loop, and a model that joins and leaves midway. examples/benchmark.stet times large runs. Build either as in `stet build examples/heating.stet -o tmp/heating`.
 
-With 10 models, a grant takes under 1 µs. A request costs more the more models' promises it raises: with 10,000 models, a grant took up to 4 µs with fixed steps, and up to 300 µs when all of them awaited events, or 400 µs with uneven delays. A long quiet stretch of simulated time costs nothing extra. Two other costs grow with the square of a network's size:
+With 10 models, a grant takes under 1 µs. A request costs more the more models' promises it raises: with 10,000 models, a grant took up to 4 µs with fixed steps, and up to about 300 µs when all of them awaited events, or 400 µs with uneven delays. A long quiet stretch of simulated time costs nothing extra. Two other costs grow with the square of a network's size:
 - A request may look at every input of the models that it feeds. With 10,000 models feeding one that awaits events, a grant took 9 µs, and with 40,000 it took 38 µs.
 - A `connect` with no delay, between two models with no lookahead, searches all that the receiver reaches with no delay. Connecting a chain of 20,000 from its far end took 14 s, so declare such links as `inputs`, which are searched just once. A request that changes a lookahead to 0 makes the same search from its model, and doing that all along such a chain took 16 s.
 
