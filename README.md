@@ -137,17 +137,19 @@ With 10 models, a grant takes under 1 µs. A request costs more the more models'
 **Safety**
 - No model receives a message at or before a time that it has already been granted, and its grants never go back. That holds through admitting, connecting and retiring.
 - A time is granted only when every link into the model has promised a later one.
-- A send is accepted exactly when it keeps its sender's current lookahead and any promise that the sender is held to, each plus the link's delay, its time is in range, the sender is running, and the receiver has it as an input and hasn't retired. If it's refused as too early, the refusal gives the earliest time for that link.
+- A send is accepted exactly when its sender is running, its receiver has that input and hasn't retired, and its time is from the link's promise to `max_time`. That promise is the sender's last grant plus its current lookahead, or any later promise that it's held to, with the link's delay added. A send that's too early is told that earliest time.
 - A promise never moves backward, and no accepted message is earlier than its link's promise.
 - No message is lost or repeated. Each is kept until its receiver gets a grant that covers its time, or until `retire` hands it back, and then it's gone. Both give messages in order of time, and then of the sender's name.
 - A retired model stays retired, holds no mail, and gets no more grants.
-- A lookahead changes only when its model's request is accepted, to the one that was given, and `lookahead` returns it. A model is held to a promise only by shortening its lookahead, and then to the one that it had just before that request.
+- A model's lookahead is the last one that was accepted for it, and `lookahead` returns it.
+- A model that shortens its lookahead is held to what it had promised just before that request. Nothing else holds a model to a promise.
 - A refused call changes nothing.
 
 **Loops and links**
 - No Coordinator ever has a loop whose lookaheads and delays total zero, whether from setup, `admit`, `connect` or a new lookahead. When a call is refused for one, the loop that it names is one that the call would really have made, and has that total.
-- Apart from such a loop, setup and `admit` refuse only a name that's taken, an input that's unknown or retired, or two delays for one link. `connect` refuses only an unknown or retired model, a second delay for a link, or a link that wouldn't promise `earliest_input`, which is the least promise that keeps the receiver's last grant and its own promise safe. The delays and promises in its refusals are right.
-- `earliest_input` returns a time that's in range for a `start`. It refuses only a model that's unknown, has retired or has been granted `max_time`.
+- Apart from such a loop, setup and `admit` refuse only a name that's taken, an input that's unknown or retired, or two delays for one link.
+- Apart from such a loop, `connect` refuses only an unknown or retired model, a second delay for a link, or a link that would promise less than `earliest_input`. The delays and promises in its refusals are right.
+- `earliest_input` returns the earliest time for a message that's after the model's last grant, and couldn't wake it soon enough to break its promise. That time is in range for a `start`. It refuses only a model that's unknown, has retired or has been granted `max_time`.
 - A model's inputs are just those that were declared or connected, less those that have retired, and `listeners` names just the models that it feeds. A link keeps the delay that it was given, and `delay` returns it.
 
 **Progress**
@@ -165,7 +167,7 @@ With 10 models, a grant takes under 1 µs. A request costs more the more models'
 
 ## What's checked at run time
 
-- A lookahead, a start and a delay are in range. That's checked in your code, as you build a `Model` or an `Input`, call `connect`, or give a request a lookahead.
+- A lookahead, a start and a delay are in range. That's checked in your code, as you build a `Model` or an `Input`, call `connect`, or give a request a lookahead. If you check with `Lookahead.of`, handle its none yourself: a request takes none to mean that the lookahead stays as it was.
 - Each model's count of incoming messages is checked for overflow, which would take 2^63 of them.
 
 ## What's only tested
