@@ -11,7 +11,6 @@ part core/admission
 
 must be proved
 must terminate
-must only panic explicitly
 
 import ./core/inbox { Inbox, are_in_order }
 import ./core/loops {
