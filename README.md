@@ -4,7 +4,7 @@ A Stet package that coordinates simulators which can't rewind. Each model declar
 
 ## Using it
 
-Add it with `stet add PATH_TO_THIS_FOLDER sim/timegrant`.
+Add it with `stet add PATH_TO_THIS_FOLDER sim/timegrant`. A program that uses it can be released with any type of payload, and may say `must terminate`.
 
 ```stet
 import sim/timegrant { Coordinator, Model }
@@ -178,6 +178,7 @@ With 10 models, a grant takes under 1 µs. A request costs more the more models'
 - The models that any other refusal names, and the two delays in a refusal from setup or `admit`.
 - A long quiet stretch costs nothing extra, even in a loop whose whole total is one tick of delay, or has a model that's held to a promise.
 - `listeners` names each model once, in the order that they were admitted.
+- A program that adds the package can be released. Its release proves some of the package's claims again for its own payloads, so the scripts in test/ release this page's examples in new projects, and a program that makes every call under `must terminate`.
 - A retired model leaves only a small record in memory, however many messages and links it had.
 
 Long random runs also compare the package with a plain coordinator that uses classic null messages. They use small times, times up to `max_time`, and huge lookaheads, each with and without delays of the same sizes, and with lookaheads that are fixed or that change. Those that mix tiny and huge ones use a plain search for the promises instead, since null messages would take years.

@@ -42,6 +42,9 @@ pub fn exchange_promises(clocks: [ModelClock], edit promises: List<Int>, moved: 
   claim every id in 0..clocks.size { promises[id] == (old promises)[id] or result.has(id) }
   claim every id in result { id < clocks.size }
 
+  // This proves the indexes in the two helpers that have no `proved require`.
+  claim never panics
+
   spec before = promises
   raised = raise_dependents(clocks, edit promises, moved)
   lower_to_inputs(clocks, edit promises, raised, proof_only(before))
@@ -50,27 +53,33 @@ pub fn exchange_promises(clocks: [ModelClock], edit promises: List<Int>, moved: 
 }
 
 // Raises a model's promise, and each one that it was holding down, as if they had no inputs.
+//
+// This and `lower_listeners` have conditional claims in place of a `proved require`, under which a
+// user's release couldn't prove that their loops end. So their measures have to fall for any input.
 fn raise_dependents(clocks: [ModelClock], edit promises: List<Int>, moved: Id) -> List<Id> {
-  proved require are_justified(clocks, promises) and moved < clocks.size
-  proved require every id in 0..clocks.size { id == moved or is_tight(clocks, promises, id) }
-  claim are_in_bounds(clocks, old promises, promises) and are_tight(clocks, promises)
-  claim every id in 0..clocks.size { promises[id] == (old promises)[id] or result.has(id) }
-  claim every id in result { id < clocks.size }
+  spec is_valid_call = are_justified(clocks, old promises)
+    and moved < clocks.size
+    and every id in 0..clocks.size { id == moved or is_tight(clocks, old promises, id) }
+  claim if is_valid_call {
+    are_in_bounds(clocks, old promises, promises)
+      and are_tight(clocks, promises)
+      and (every id in 0..clocks.size { promises[id] == (old promises)[id] or result.has(id) })
+      and every id in result { id < clocks.size }
+  }
 
   var raised = List<Id>(), pending: List<Id> = [moved]
   while pending.pop() is some(id) {
-    invariant are_in_bounds(clocks, old promises, promises)
-    invariant every other in 0..clocks.size {
-      promises[other] == (old promises)[other] or raised.has(other)
-    }
-
-    invariant every other in 0..clocks.size {
-      promises[other] == (old promises)[other] or promises[other] == clocks[other].own_promise()
-    }
-
-    invariant every other in pending { other < clocks.size }
-    invariant every other in 0..clocks.size {
-      is_tight(clocks, promises, other) or pending.has(other)
+    invariant if is_valid_call {
+      are_in_bounds(clocks, old promises, promises)
+        and (every other in pending { other < clocks.size })
+        and (every other in raised { other < clocks.size })
+        and (every other in 0..clocks.size {
+          promises[other] == (old promises)[other]
+            or (raised.has(other) and promises[other] == clocks[other].own_promise())
+        })
+        and every other in 0..clocks.size {
+          is_tight(clocks, promises, other) or pending.has(other)
+        }
     }
 
     decreases (room_to_rise(promises), pending.size)
@@ -81,11 +90,13 @@ fn raise_dependents(clocks: [ModelClock], edit promises: List<Int>, moved: Id) -
     raised.push(id)
     listeners = clocks[id].listeners
     for listener, delay in listeners {
-      invariant every other in 0..clocks.size {
-        is_tight(clocks, promises, other)
-          or pending.has(other)
-          or (_rest.has(other)
-            and promises[other] == clocks[other].promise_given(previous, listeners[other]))
+      invariant if is_valid_call {
+        (every other in pending { other < clocks.size }) and every other in 0..clocks.size {
+          is_tight(clocks, promises, other)
+            or pending.has(other)
+            or (_rest.has(other)
+              and promises[other] == clocks[other].promise_given(previous, listeners[other]))
+        }
       }
 
       // A listener that's still held at its floor would only be lowered again.
@@ -152,38 +163,53 @@ fn lower_listeners(
   raised: [Id],
   before: ProofOnly<List<Int>>,
 ) {
-  proved require are_justified(clocks, before) and are_in_bounds(clocks, before, promises)
-  proved require every id in 0..clocks.size { raised.has(id) or is_heeded(clocks, promises, id) }
-  proved require are_tight(clocks, promises) and every id in raised { id < clocks.size }
-  claim are_in_bounds(clocks, before, promises) and are_tight(clocks, promises)
-  claim every id in 0..clocks.size { promises[id] <= (old promises)[id] }
-  claim every id in 0..clocks.size { is_heeded(clocks, promises, id) }
+  spec is_valid_call = are_justified(clocks, before)
+    and are_in_bounds(clocks, before, old promises)
+    and are_tight(clocks, old promises)
+    and (every id in raised { id < clocks.size })
+    and every id in 0..clocks.size { raised.has(id) or is_heeded(clocks, old promises, id) }
+  claim if is_valid_call {
+    are_in_bounds(clocks, before, promises)
+      and are_tight(clocks, promises)
+      and (every id in 0..clocks.size { promises[id] <= (old promises)[id] })
+      and every id in 0..clocks.size { is_heeded(clocks, promises, id) }
+  }
 
   var unsent = Heap.of(raised.map(id => (promises[id], id)), is_lower)
   while unsent.pop(is_lower) is some((promise, sender)) {
-    invariant are_in_bounds(clocks, before, promises) and are_tight(clocks, promises)
-    invariant every id in 0..clocks.size {
-      is_heeded(clocks, promises, id) or unsent.items().has((promises[id], id))
+    invariant if is_valid_call {
+      are_in_bounds(clocks, before, promises)
+        and are_tight(clocks, promises)
+        and (every id in 0..clocks.size { promises[id] <= (old promises)[id] })
+        and (every entry in unsent.items() { entry.1 < clocks.size })
+        and every id in 0..clocks.size {
+          is_heeded(clocks, promises, id) or unsent.items().has((promises[id], id))
+        }
     }
 
-    invariant every entry in unsent.items() { entry.1 < clocks.size }
-    decreases (promises.sum(), unsent.size)
+    decreases (room_to_fall(promises), unsent.size)
 
     if promise != promises[sender] { continue }  // It has been lowered since, and queued again.
-    spec total = promises.sum()
+    spec room = room_to_fall(promises)
     spec queued = unsent.size
     listeners = clocks[sender].listeners
     for listener, delay in listeners {
-      invariant promises.sum() < total or (promises.sum() == total and unsent.size == queued)
-      invariant are_in_bounds(clocks, before, promises) and promises[sender] == promise
-      invariant are_tight(clocks, promises)
-      invariant every entry in unsent.items() { entry.1 < clocks.size }
-      invariant every id in 0..clocks.size {
-        id == sender or is_heeded(clocks, promises, id) or unsent.items().has((promises[id], id))
-      }
-
-      invariant every done, its_delay in listeners {
-        _rest.has(done) or promises[done] <= clocks[done].promise_given(promise, its_delay)
+      invariant room_to_fall(promises) < room
+        or (room_to_fall(promises) == room and unsent.size == queued)
+      invariant if is_valid_call {
+        are_in_bounds(clocks, before, promises)
+          and promises[sender] == promise
+          and are_tight(clocks, promises)
+          and (every id in 0..clocks.size { promises[id] <= (old promises)[id] })
+          and (every entry in unsent.items() { entry.1 < clocks.size })
+          and (every id in 0..clocks.size {
+            id == sender
+              or is_heeded(clocks, promises, id)
+              or unsent.items().has((promises[id], id))
+          })
+          and every done, its_delay in listeners {
+            _rest.has(done) or promises[done] <= clocks[done].promise_given(promise, its_delay)
+          }
       }
 
       limit = clocks[listener].promise_given(promise, delay)
@@ -214,3 +240,5 @@ spec fn is_heeded(clocks: [ModelClock], promises: [Int], sender: Int) -> Bool {
 spec fn room_to_rise(promises: [Int]) -> Int {
   promises.sum(promise => max(end_of_time - promise, 0))
 }
+
+spec fn room_to_fall(promises: [Int]) -> Int { promises.sum(promise => promise - Int.min_value()) }

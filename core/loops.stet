@@ -181,7 +181,6 @@ pub fn find_loop_without_lookahead(clocks: [ModelClock], model: Id) -> List<Id>?
   find_loop(wiring)
 }
 
-// A model, and all those that it reaches through listeners with no lookahead and no delay.
 fn wiring_downstream(clocks: [ModelClock], start: Id) -> Wiring {
   proved require links_agree(clocks) and start < clocks.size
   claim result.has(start) and is_instant_part(clocks, start, result)
@@ -191,23 +190,46 @@ fn wiring_downstream(clocks: [ModelClock], start: Id) -> Wiring {
     }
   }
 
-  var wiring = Wiring(), pending: List<Id> = [start]
+  var wiring = Wiring()
+  reached = models_downstream(clocks, start)
+  for id in reached {
+    invariant is_instant_part(clocks, start, wiring)
+    invariant every other: Id {
+      wiring.has(other) == (reached.has(other) and not _rest.has(other))
+    }
+
+    wiring[id] =
+      clocks[id].inputs.filter_map((input, delay) => if delay == 0 { input } else { none })
+  }
+
+  wiring
+}
+
+// A model, and all those that it reaches through listeners with no lookahead and no delay.
+fn models_downstream(clocks: [ModelClock], start: Id) -> Set<Id> {
+  proved require links_agree(clocks) and start < clocks.size
+  claim result.has(start) and every id in result { is_start_or_instant(clocks, start, id) }
+  claim every id in result {
+    every listener, delay in clocks[id].listeners {
+      delay > 0 or clocks[listener].lookahead > 0 or result.has(listener)
+    }
+  }
+
+  var reached = Set<Id>(), pending: List<Id> = [start]
   while pending.pop() is some(id) {
-    invariant is_instant_part(clocks, start, wiring) and (wiring.has(start) or pending.has(start))
+    invariant reached.has(start) or pending.has(start)
+    invariant every done in reached { is_start_or_instant(clocks, start, done) }
     invariant every next in pending { is_start_or_instant(clocks, start, next) }
-    invariant every done, _ in wiring {
+    invariant every done in reached {
       every next, delay in clocks[done].listeners {
-        delay > 0 or clocks[next].lookahead > 0 or wiring.has(next) or pending.has(next)
+        delay > 0 or clocks[next].lookahead > 0 or reached.has(next) or pending.has(next)
       }
     }
 
-    invariant wiring.size <= clocks.size
-    decreases (clocks.size - wiring.size, pending.size)
+    // Each Id is added only once. This bound needs no claims, so a user's release can prove it too.
+    decreases (Size.largest() - reached.size, pending.size)
 
-    if wiring.has(id) { continue }
-    wiring[id] =
-      clocks[id].inputs.filter_map((input, delay) => if delay == 0 { input } else { none })
-    proof pigeonhole_in_range(wiring.keys(), key => key, 0, clocks.size)
+    if not reached.add(id) { continue }
     spec before = pending
     listeners = clocks[id].listeners
     for listener, delay in listeners {
@@ -221,7 +243,7 @@ fn wiring_downstream(clocks: [ModelClock], start: Id) -> Wiring {
     }
   }
 
-  wiring
+  reached
 }
 
 spec fn is_start_or_instant(clocks: [ModelClock], start: Id, id: Id) -> Bool {
