@@ -1,0 +1,60 @@
+// Checks that a model with many inputs doesn't make each of their calls cost more. A test counts
+// CPU time in steps, so these limits mean the same on every machine.
+
+import random { Rng }
+import tasks
+import timegrant { Coordinator, Model }
+import ./helpers { grants, started }
+
+const sensor_count = 10_000
+
+type Order = forward | backward | shuffled
+
+fn sensors_in(order: Order, edit rng: Rng) -> List<Text> {
+  var names = List.filled_by(sensor_count, index => "sensor{index}")
+  match order {
+    :forward => {}
+    :backward => names.reverse()
+    :shuffled => rng.shuffle(edit names)
+  }
+
+  names
+}
+
+// That's enough for a few calls by each sensor, unless those look at the hub's other inputs.
+const linear_work = tasks.Limits { cpu: :total(100ms) }
+
+// The ways in which a sensor's promise can pass the hub's time.
+type Move = step | event | lookahead | retirement
+
+fn make_move(edit plant: Coordinator<Text>, sensor: Str, move: Move) {
+  match move {
+    :step => plant.request_step(sensor, 20)
+    :event => plant.request_next_event(sensor, until: 20)
+    :lookahead => plant.request_step(sensor, 0, lookahead: 20)
+    :retirement => _ = plant.retire(sensor)
+  }
+}
+
+// Whether the hub's step has to wait for all of the sensors, just the last to move, or none.
+type Wait = for_all | for_last | ready
+
+test "a hub's step takes linear work, however its inputs are listed and move on" {
+  set_time_limit(120s)
+  var rng = random.new(1)
+  listed = sensors_in(each(Order.all), edit rng)
+  movers = sensors_in(each(Order.all), edit rng)
+  (move, wait) = (each(Move.all), each(Wait.all))
+  last = movers[sensor_count - 1]
+  sensors = sensors_in(:forward, edit rng).map(name => Model {
+    name,
+    lookahead: if wait is :for_all or (wait is :for_last and name == last) { 10 } else { 11 },
+  })
+
+  tasks.isolated(limits: linear_work, () => {
+    var plant = started(sensors + [Model { name: "hub", lookahead: 1, inputs: listed }])
+    plant.request_step("hub", 10)
+    for sensor in movers { make_move(edit plant, sensor, move) }
+    expect grants(edit plant).contains("hub 10")
+  })
+}
