@@ -24,6 +24,13 @@ pub data ModelClock {
   listeners: Map<Id, Delay> = Map(),
 }
 
+// An input whose link hasn't promised past the time that a model is waiting for.
+pub data Blocker {
+  input: Id,
+  // Where it probably is among the model's inputs. This only saves a lookup.
+  position: Size = 0,
+}
+
 pub fn ModelClock.is_waiting(self) -> Bool { @phase is :awaiting_step | :awaiting_event }
 
 // Whether it's waiting for a time that all the links into it have promised to stay clear of.
@@ -32,6 +39,44 @@ pub fn ModelClock.is_ready(self, promises: [Int]) -> Bool {
   claim result == @can_advance(promises)
 
   @is_waiting() and @inputs.all((input, delay) => @is_cleared_by(promises[input], delay))
+}
+
+// The search goes on from the last blocker, since the inputs before that one were clear. So a whole
+// wait takes about two passes over them, in whatever order they move on.
+pub fn ModelClock.find_blocker(self, promises: [Int], last: Blocker?) -> Blocker? {
+  proved require every input, _ in @inputs { input < promises.size }
+  claim if result is some(blocker) {
+    @is_blocked_by(blocker.input, promises)
+  } else {
+    @can_advance(promises) == @is_waiting()
+  }
+
+  if not @is_waiting() { return none }
+  start = if last is some(blocker) and @position_of(blocker) is some(at) { at } else { 0 }
+  @blocker_between(promises, start, @inputs.size) else @blocker_between(promises, 0, start)
+}
+
+fn ModelClock.position_of(self, blocker: Blocker) -> Int? {
+  at = blocker.position
+  if at < @inputs.size and @inputs.key_at(at) == blocker.input { return at }
+  @inputs.position(blocker.input)
+}
+
+fn ModelClock.blocker_between(self, promises: [Int], start: Int, end: Int) -> Blocker? {
+  proved require every input, _ in @inputs { input < promises.size }
+  proved require 0 <= start and end <= @inputs.size
+  claim if result is some(blocker) {
+    @is_blocked_by(blocker.input, promises)
+  } else {
+    every at in start..end { promises[@inputs.key_at(at)] + @inputs.value_at(at) > @time }
+  }
+
+  for position in start..end {
+    (input, delay) = (@inputs.key_at(position), @inputs.value_at(position))
+    if not @is_cleared_by(promises[input], delay) { return Blocker { input, position } }
+  }
+
+  none
 }
 
 // Whether a link has promised a time after the model's own. This and `promise_given` take the delay
@@ -70,6 +115,10 @@ pub spec fn links_agree(clocks: [ModelClock]) -> Bool {
 pub spec fn ModelClock.can_advance(self, promises: [Int]) -> Bool {
   @phase is :awaiting_step | :awaiting_event
     and every input, delay in @inputs { promises[input] + delay > @time }
+}
+
+pub spec fn ModelClock.is_blocked_by(self, input: Id, promises: [Int]) -> Bool {
+  @inputs.get(input) is some(delay) and promises[input] + delay <= @time
 }
 
 // Whether a time is later than any that the model has been granted.

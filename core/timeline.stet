@@ -3,7 +3,7 @@
 
 import sorted { SortedMap }
 import ./exchange { are_justified, are_tight, exchange_promises, is_tight }
-import ./model_clock { Id, ModelClock, Phase, have_same_times }
+import ./model_clock { Blocker, Id, ModelClock, Phase, have_same_times }
 import ./ticks { Delay, Lookahead, Time, link_promise }
 
 // It's used as a set. A SortedSet would do the same, but nothing can be proved about one.
@@ -15,11 +15,14 @@ pub type Timeline {
   pub readonly promises: List<Int>,
   // The grants that are safe to make, earliest first.
   ready: ReadyQueue,
+  // For each model that has to wait, one input that's in its way. No other input's promise can free
+  // it, so it's only looked at again when that one's rises.
+  blockers: List<Blocker?>,
 }
   claim are_justified(@clocks, @promises) and are_tight(@clocks, @promises)
-  // Every grant that's safe is in the queue.
-  claim is_queue_for(@clocks, @ready)
-  claim every id in 0..@clocks.size { is_queued_if_ready(@clocks, @promises, @ready, id) }
+  // Every grant that's safe is in the queue, and every other has a blocker.
+  claim is_queue_for(@clocks, @ready) and @blockers.size == @clocks.size
+  claim every id in 0..@clocks.size { is_tracked(@clocks, @promises, @ready, @blockers, id) }
   // Every link has promised a time after its receiver's last grant.
   claim every clock in @clocks {
     every input, delay in clock.inputs { clock.is_ahead(@promises[input] + delay) }
@@ -35,13 +38,14 @@ pub type Timeline {
   }
 
 pub fn Timeline.new() -> Timeline {
-  Timeline { clocks: [], promises: [], ready: SortedMap.new() }
+  Timeline { clocks: [], promises: [], ready: SortedMap.new(), blockers: [] }
 }
 
 // Adds a model that has no links, and is waiting to be granted its start.
 pub fn Timeline.add(edit self, lookahead: Lookahead, start: Time) {
   clock = ModelClock { lookahead, phase: :awaiting_step, time: start }
   _ = @ready.put((start, @clocks.size), ())
+  @blockers.push(none)
   @promises.push(clock.own_promise())
   @clocks.push(clock)
 }
@@ -54,6 +58,9 @@ pub fn Timeline.link(edit self, sender: Id, receiver: Id, delay: Delay) {
   prove @clocks[receiver].is_ahead(@promises[sender] + delay)
   @clocks[receiver].inputs[sender] = delay
   @clocks[sender].listeners[receiver] = delay
+  if @blockers[receiver] is none and not @clocks[receiver].is_cleared_by(@promises[sender], delay) {
+    @blockers[receiver] = Blocker { input: sender }
+  }
 }
 
 pub fn Timeline.link_all(edit self, senders: Map<Id, Delay>, receiver: Id) {
@@ -82,7 +89,7 @@ pub fn Timeline.retire(edit self, id: Id) {
   }
 
   @clocks[id].phase = :retired
-  announce(@clocks, edit @promises, edit @ready, id)
+  announce(@clocks, edit @promises, edit @ready, edit @blockers, id)
   @unlink_inputs(id)
   @unlink_listeners(id)
 
@@ -156,7 +163,7 @@ pub fn Timeline.request(edit self, id: Id, phase: Phase, time: Time, lookahead: 
 
   @clocks[id].phase = phase
   @clocks[id].time = time
-  announce(@clocks, edit @promises, edit @ready, id)
+  announce(@clocks, edit @promises, edit @ready, edit @blockers, id)
 }
 
 // Notes that a message has been sent, which may be its receiver's next event.
@@ -165,7 +172,12 @@ pub fn Timeline.note_message(edit self, sender: Id, receiver: Id, time: Time) {
     and time >= @promises[sender] + delay
 
   edit clock = @clocks[receiver]
-  if clock.phase is :awaiting_event { clock.time = min(clock.time, time) }
+  if clock.phase is :awaiting_event and time < clock.time {
+    clock.time = time
+
+    // The last blocker may have promised past this earlier time.
+    @blockers[receiver] = Blocker { input: sender }
+  }
 }
 
 // Makes the earliest grant that's safe, and returns who got it.
@@ -191,12 +203,12 @@ pub fn Timeline.grant_next(edit self) -> Id? {
 
   while @ready.pop_first() is some(first) {
     invariant identical(@clocks, old @clocks) and is_queue_for(@clocks, @ready)
-    invariant every id in 0..@clocks.size { is_queued_if_ready(@clocks, @promises, @ready, id) }
+    invariant every id in 0..@clocks.size { is_tracked(@clocks, @promises, @ready, @blockers, id) }
     decreases @ready.entries().size
 
     // The model may have retired or gained an input since it was queued.
     (time, id) = first.key
-    if @clocks[id].time == time and @clocks[id].is_ready(@promises) {
+    if @clocks[id].time == time and @clocks[id].is_waiting() and @blockers[id] is none {
       @clocks[id].phase = :running
       @clocks[id].granted = time
       return id
@@ -244,69 +256,94 @@ pub fn Timeline.slowest_link(self, id: Id) -> (Int, Id)? {
 }
 
 // Raises a model's promise as far as its clock now allows, and queues the grants that this frees.
-fn announce(clocks: [ModelClock], edit promises: List<Int>, edit ready: ReadyQueue, moved: Id) {
+fn announce(
+  clocks: [ModelClock],
+  edit promises: List<Int>,
+  edit ready: ReadyQueue,
+  edit blockers: List<Blocker?>,
+  moved: Id,
+) {
   proved require are_justified(clocks, promises)
   proved require every id in 0..clocks.size { id == moved or is_tight(clocks, promises, id) }
   proved require moved < clocks.size and is_queue_for(clocks, ready)
-  proved require every id in 0..clocks.size {
-    id == moved or is_queued_if_ready(clocks, promises, ready, id)
+  proved require blockers.size == clocks.size and every id in 0..clocks.size {
+    id == moved or is_tracked(clocks, promises, ready, blockers, id)
   }
 
-  claim is_queue_for(clocks, ready)
-  claim every id in 0..clocks.size { is_queued_if_ready(clocks, promises, ready, id) }
+  claim is_queue_for(clocks, ready) and blockers.size == clocks.size
+  claim every id in 0..clocks.size { is_tracked(clocks, promises, ready, blockers, id) }
   claim are_justified(clocks, promises) and are_tight(clocks, promises)
   claim every id in 0..clocks.size { promises[id] >= (old promises)[id] }
 
   raised = exchange_promises(clocks, edit promises, moved)
-  candidates = listeners_passed(clocks, promises, raised)
-  for candidate in candidates {
-    invariant is_queue_for(clocks, ready)
+  candidates = listeners_passed(clocks, promises, blockers, raised)
+  for at, candidate in candidates {
+    invariant is_queue_for(clocks, ready) and blockers.size == clocks.size
     invariant every id in 0..clocks.size {
-      id == moved or _rest.has(id) or is_queued_if_ready(clocks, promises, ready, id)
+      id == moved or candidates[at..].has(id) or is_tracked(clocks, promises, ready, blockers, id)
     }
 
-    queue_if_ready(clocks, promises, edit ready, candidate)
+    track(clocks, promises, edit ready, edit blockers, candidate)
   }
 
-  queue_if_ready(clocks, promises, edit ready, moved)
+  track(clocks, promises, edit ready, edit blockers, moved)
 }
 
-// The listeners whose own times these senders' links have promised past. A model may have thousands
-// of inputs whose promises all rise, and is returned only once.
-fn listeners_passed(clocks: [ModelClock], promises: [Int], senders: [Id]) -> Set<Id> {
-  proved require are_justified(clocks, promises) and every id in senders { id < clocks.size }
+// The listeners whose blocker is one of these senders, and has now promised past their own times.
+fn listeners_passed(
+  clocks: [ModelClock],
+  promises: [Int],
+  blockers: [Blocker?],
+  senders: [Id],
+) -> List<Id> {
+  proved require are_justified(clocks, promises) and blockers.size == clocks.size
+  proved require every id in senders { id < clocks.size }
   claim every id in result { id < clocks.size }
   claim every sender in senders {
     every id, delay in clocks[sender].listeners {
-      promises[sender] + delay <= clocks[id].time or result.has(id)
+      blockers[id]?.input != sender or promises[sender] + delay <= clocks[id].time or result.has(id)
     }
   }
 
-  var passed = Set<Id>()
+  var passed = List<Id>()
   for sender in senders {
     for listener, delay in clocks[sender].listeners {
-      if clocks[listener].is_cleared_by(promises[sender], delay) { passed.add(listener) }
+      if blockers[listener]?.input == sender
+          and clocks[listener].is_cleared_by(promises[sender], delay) {
+        passed.push(listener)
+      }
     }
   }
 
   passed
 }
 
-fn queue_if_ready(clocks: [ModelClock], promises: [Int], edit ready: ReadyQueue, id: Id) {
-  proved require are_justified(clocks, promises) and id < clocks.size
+// Finds a waiting model's next blocker, or queues its grant if there's none.
+fn track(
+  clocks: [ModelClock],
+  promises: [Int],
+  edit ready: ReadyQueue,
+  edit blockers: List<Blocker?>,
+  id: Id,
+) {
+  proved require are_justified(clocks, promises) and id < clocks.size and id < blockers.size
 
-  if clocks[id].is_ready(promises) { _ = ready.put((clocks[id].time, id), ()) }
+  blockers[id] = clocks[id].find_blocker(promises, blockers[id])
+  if blockers[id] is none and clocks[id].is_waiting() { _ = ready.put((clocks[id].time, id), ()) }
 }
 
 spec fn is_queue_for(clocks: [ModelClock], ready: ReadyQueue) -> Bool {
   ready.is_valid() and every entry in ready.entries() { entry.key.1 < clocks.size }
 }
 
-spec fn is_queued_if_ready(
+spec fn is_tracked(
   clocks: [ModelClock],
   promises: [Int],
   ready: ReadyQueue,
+  blockers: [Blocker?],
   id: Id,
 ) -> Bool {
-  if clocks[id].can_advance(promises) { ready.has((clocks[id].time, id)) }
+  if not clocks[id].is_waiting() { return true }
+  if blockers[id] is some(blocker) { return clocks[id].is_blocked_by(blocker.input, promises) }
+  clocks[id].can_advance(promises) and ready.has((clocks[id].time, id))
 }
