@@ -58,3 +58,21 @@ test "a hub's step takes linear work, however its inputs are listed and move on"
     expect grants(edit plant).contains("hub 10")
   })
 }
+
+test "40,000 sensors give up their lookaheads, and 40,000 newcomers join their hub" {
+  set_time_limit(120s)
+  tasks.isolated(limits: tasks.Limits { cpu: :total(500ms) }, () => {
+    sensors = List.filled_by(40_000, index => "sensor{index}")
+    hub = Model { name: "hub", lookahead: 0, inputs: sensors }
+    var plant = started(sensors.map(name => Model { name, lookahead: 1 }) + [hub])
+    for sensor in sensors {
+      plant.request_step(sensor, 10, lookahead: 0)
+      expect plant.promise(sensor) == 10
+    }
+
+    newcomers = List.filled_by(40_000, index => "newcomer{index}")
+    plant.admit(newcomers.map(name => Model { name, lookahead: 0, start: 1 }))
+    for newcomer in newcomers { plant.connect(newcomer, "hub") }
+    expect plant.connect("hub", "newcomer7") fails :zero_lookahead_loop(["newcomer7", "hub"])
+  })
+}
