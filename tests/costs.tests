@@ -76,3 +76,40 @@ test "40,000 sensors give up their lookaheads, and 40,000 newcomers join their h
     expect plant.connect("hub", "newcomer7") fails :zero_lookahead_loop(["newcomer7", "hub"])
   })
 }
+
+// The calls that search for a loop.
+type Search = connect | step | event | refused_connect
+
+test "a search for a loop doesn't pay for the inputs of a hub that it reaches" {
+  set_time_limit(120s)
+  var rng = random.new(1)
+  sensors = sensors_in(each(Order.all), edit rng)
+  (search, is_hub_waiting) = (each(Search.all), each(false, true))
+
+  // The search either starts beside the hub, or comes to it through the relay.
+  entrance = each("hub", "relay")
+  tasks.isolated(limits: linear_work, () => {
+    var plant = started(
+      sensors.map(name => Model { name, lookahead: 2 }) + [
+        Model { name: "relay", lookahead: 0, start: 1 },
+        Model { name: "hub", lookahead: 0, inputs: sensors + ["relay"] },
+      ]
+    )
+
+    if is_hub_waiting { plant.request_step("hub", 5) }
+    for sensor in sensors {
+      plant.connect(sensor, entrance)
+      match search {
+        :connect => {
+          plant.admit([Model { name: "new {sensor}", lookahead: 0, start: 2 }])
+          plant.connect("new {sensor}", entrance)
+        }
+        :step => plant.request_step(sensor, 10, lookahead: 0)
+        :event => plant.request_next_event(sensor, until: 10, lookahead: 0)
+        :refused_connect => {
+          expect plant.connect("hub", entrance) fails :zero_lookahead_loop(_)
+        }
+      }
+    }
+  })
+}
