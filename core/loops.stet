@@ -192,17 +192,35 @@ fn wiring_downstream(clocks: [ModelClock], start: Id) -> Wiring {
 
   var wiring = Wiring()
   reached = models_downstream(clocks, start)
+  wiring.reserve(reached.size)
   for id in reached {
-    invariant is_instant_part(clocks, start, wiring)
+    invariant every done, inputs in wiring {
+      every input in reached { inputs.has(input) == (clocks[done].inputs.get(input) == 0) }
+    }
+
     invariant every other: Id {
       wiring.has(other) == (reached.has(other) and not _rest.has(other))
     }
 
-    wiring[id] =
-      clocks[id].inputs.filter_map((input, delay) => if delay == 0 { input } else { none })
+    wiring[id] = instant_inputs(clocks[id], reached)
   }
 
   wiring
+}
+
+// A model's inputs with no delay, in its own order, though any outside the group may be left out.
+// It goes through whichever is smaller, so that a short search doesn't pay for all of a hub's
+// inputs.
+fn instant_inputs(clock: ModelClock, group: Set<Id>) -> List<Id> {
+  claim every id in group { result.has(id) == (clock.inputs.get(id) == 0) }
+
+  inputs = clock.inputs
+  if inputs.size <= group.size {
+    return inputs.filter_map((input, delay) => if delay == 0 { input } else { none })
+  }
+
+  positions = group.filter_map(id => if inputs.get(id) == 0 { inputs.position(id) } else { none })
+  positions.sorted().map(at => inputs.key_at(at))
 }
 
 // A model, and all those that it reaches through listeners with no lookahead and no delay.
@@ -250,11 +268,11 @@ spec fn is_start_or_instant(clocks: [ModelClock], start: Id, id: Id) -> Bool {
   id < clocks.size and (id == start or clocks[id].lookahead == 0)
 }
 
-// The wiring has some of those models, and just their inputs with no delay.
+// The wiring has some of those models, and just the links between them with no delay.
 spec fn is_instant_part(clocks: [ModelClock], start: Id, wiring: Wiring) -> Bool {
   every id, inputs in wiring {
     is_start_or_instant(clocks, start, id)
-      and every input: Id { inputs.has(input) == (clocks[id].inputs.get(input) == 0) }
+      and every input, _ in wiring { inputs.has(input) == (clocks[id].inputs.get(input) == 0) }
   }
 }
 
