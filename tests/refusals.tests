@@ -1,7 +1,7 @@
 // The claims say when a call is refused. This checks the reason that it gives.
 
-import timegrant { Model, Refusal, max_time }
-import ./helpers { started }
+import timegrant { Input, Model, Refusal, max_time }
+import ./helpers { grants, started }
 
 fn reason(call: fn() fails Refusal) -> Text {
   call() catch refusal { return "{refusal}" }
@@ -32,7 +32,23 @@ test "each refusal names the right models and times" {
     == "pump can't go back to 9, as it was granted 10"
   expect reason(() => plant.send("rain", "tank", 20, "drizzle")) == "rain isn't an input of tank"
   expect reason(() => plant.send("pump", "tank", 14, "open"))
-    == "pump can't send for 14, as its lookahead reaches to 15"
+    == "pump can't send to tank for 14, as that link's earliest time is 15"
   expect reason(() => plant.send("pump", "tank", max_time + 1, "open"))
     == "4611686018427387904 is after the last time, which is 4611686018427387903"
+}
+
+test "an early send is told its link's earliest time, when its sender is held to a promise" {
+  var plant = started([
+    Model { name: "pump", lookahead: 100 },
+    Model { name: "tank", lookahead: 1, inputs: ["pump"] },
+    Model { name: "far", lookahead: 1, delayed_inputs: [Input { name: "pump", delay: 50 }] },
+  ])
+
+  plant.request_step("pump", 10, lookahead: 1)
+  expect grants(edit plant) == "pump 10"
+  expect reason(() => plant.send("pump", "tank", 11, "open"))
+    == "pump can't send to tank for 11, as that link's earliest time is 100"
+  expect reason(() => plant.send("pump", "far", 149, "open"))
+    == "pump can't send to far for 149, as that link's earliest time is 150"
+  plant.send("pump", "far", 150, "open")
 }

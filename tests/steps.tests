@@ -95,5 +95,6 @@ test "a time that's out of range is refused" {
 test "a refusal says what would have been accepted" {
   var plant = pump_and_tank(), reason = ""
   plant.send("pump", "tank", 4, "open") catch refusal { reason = "{refusal}" }
-  expect reason == "pump can't send for 4, as its lookahead reaches to 5"
+  expect reason == "pump can't send to tank for 4, as that link's earliest time is 5"
+  plant.send("pump", "tank", 5, "open")
 }
