@@ -1,4 +1,4 @@
-import timegrant { Coordinator, Input, Lookahead, Model, Time }
+import timegrant { Coordinator, Input, Lookahead, Model, Refusal, Time }
 
 // Collects every grant that's ready, and writes them as in "pump 5, tank 10 (open shut)", with each
 // one's payloads in the parentheses.
@@ -31,4 +31,9 @@ pub fn pump_and_tank(pump_lookahead: Lookahead = 5) -> Coordinator<Text> {
 
 pub fn declared_inputs(model: Model) -> List<Input> {
   model.delayed_inputs + model.inputs.map(name => Input { name, delay: 0 })
+}
+
+pub fn reason(call: fn() fails Refusal) -> Text {
+  call() catch refusal { return "{refusal}" }
+  "accepted"
 }

@@ -2,6 +2,7 @@
 
 import random { Rng }
 import timegrant { Coordinator, Delay, Input, Lookahead, Model, Refusal, Time, max_time }
+import ./helpers { reason }
 import ./reference { Reference }
 
 // A run's times count up from `origin`, in units that are picked from `units`. So do its
@@ -129,6 +130,9 @@ fn Trial.send(edit self, payload: Int) {
   expect is_accepted == @plain.send(sender, receiver, time, payload)
   if is_accepted {
     expect time - @real.delay(sender, receiver) >= @promised[sender]
+  } else if @plain.earliest_send(sender, receiver) is some(earliest) and time < earliest {
+    expect reason(() => @real.send(sender, receiver, time, payload))
+      == "{sender} can't send to {receiver} for {time}, as that link's earliest time is {earliest}"
   }
 }
 

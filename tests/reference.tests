@@ -79,6 +79,12 @@ pub fn Reference.send(edit self, sender: Str, receiver: Str, time: Int, payload:
   true
 }
 
+// It's none unless the sender is running, and feeds the receiver.
+pub fn Reference.earliest_send(self, sender: Str, receiver: Str) -> Int? {
+  if not @is_running(sender) or not @listeners(sender).has(receiver) { return none }
+  @link_promise(sender, receiver)
+}
+
 pub fn Reference.request(
   edit self,
   name: Str,

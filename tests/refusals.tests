@@ -1,12 +1,7 @@
 // The claims say when a call is refused. This checks the reason that it gives.
 
-import timegrant { Input, Model, Refusal, max_time }
-import ./helpers { grants, started }
-
-fn reason(call: fn() fails Refusal) -> Text {
-  call() catch refusal { return "{refusal}" }
-  "accepted"
-}
+import timegrant { Input, Model, max_time }
+import ./helpers { grants, reason, started }
 
 test "each refusal names the right models and times" {
   var plant = started([
