@@ -137,7 +137,7 @@ With 10 models, a grant takes under 1 µs. A request costs more the more models'
 **Safety**
 - No model receives a message at or before a time that it has already been granted, and its grants never go back. That holds through admitting, connecting and retiring.
 - A time is granted only when every link into the model has promised a later one.
-- A send is accepted exactly when its sender is running, its receiver has that input and hasn't retired, and its time is from the link's promise to `max_time`. That promise is the sender's last grant plus its current lookahead, or any later promise that it's held to, with the link's delay added. A send that's too early is told that earliest time.
+- A send is accepted exactly when its sender is running, its receiver has that input and hasn't retired, and its time is from the link's promise to `max_time`. That promise is the sender's last grant plus its current lookahead, or any later promise that it's held to, with the link's delay added. A refusal for being too early gives that earliest time, and the send's own sender, receiver and time.
 - A promise never moves backward, and no accepted message is earlier than its link's promise.
 - No message is lost or repeated. Each is kept until its receiver gets a grant that covers its time, or until `retire` hands it back, and then it's gone. Both give messages in order of time, and then of the sender's name.
 - A retired model stays retired, holds no mail, and gets no more grants.

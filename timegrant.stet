@@ -347,6 +347,9 @@ pub fn Coordinator.send(edit self, sender: Str, receiver: Str, time: Int, take p
         end_of_time,
       )
       and time < early.earliest
+      and early.sender == sender
+      and early.receiver == receiver
+      and early.time == time
   }
 
   claim if succeeds {
@@ -369,7 +372,10 @@ pub fn Coordinator.send(edit self, sender: Str, receiver: Str, time: Int, take p
   to = @live_id(receiver)
   delay = @timeline.clocks[to].inputs.get(from) else fail :not_an_input(Link { sender, receiver })
   earliest = link_promise(@timeline.clocks[from].own_promise(), delay)
-  if time < earliest { fail :breaks_lookahead(EarlySend { sender, time, earliest }) }
+  if time < earliest {
+    fail :breaks_lookahead(EarlySend { sender, receiver, time, earliest })
+  }
+
   if time > max_time { fail :past_max_time(time) }
 
   @timeline.note_message(from, to, time)

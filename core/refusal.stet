@@ -4,7 +4,7 @@ import ./ticks { Delay, Time, max_time }
 
 pub data BackwardRequest { model: Text, time: Int, granted: Time }
 pub data DelayConflict { sender: Text, receiver: Text, first: Delay, second: Delay }
-pub data EarlySend { sender: Text, time: Int, earliest: Int }
+pub data EarlySend { sender: Text, receiver: Text, time: Int, earliest: Int }
 pub data LateLink { sender: Text, receiver: Text, promise: Int, needed: Int }
 pub data Link { sender: Text, receiver: Text }
 
@@ -19,6 +19,7 @@ pub type Refusal =
   | cannot_rewind(BackwardRequest)
   | past_max_time(Int)
   | not_an_input(Link)
+  // The time is too early for the sender's lookahead, the link's delay, or a promise already made.
   | breaks_lookahead(EarlySend)
   | sender_behind(LateLink)
   | conflicting_delays(DelayConflict)
@@ -35,8 +36,8 @@ Refusal is Shown {
         "{request.model} can't go back to {request.time}, as it was granted {request.granted}"
       :past_max_time(time) => "{time} is after the last time, which is {max_time}"
       :not_an_input(link) => "{link.sender} isn't an input of {link.receiver}"
-      :breaks_lookahead(send) =>
-        "{send.sender} can't send for {send.time}, as its lookahead reaches to {send.earliest}"
+      :breaks_lookahead(EarlySend { sender, receiver, time, earliest }) =>
+        "{sender} can't send to {receiver} for {time}, as that link's earliest time is {earliest}"
       :sender_behind(link) =>
         "{link.sender} has promised {link.promise}, and {link.receiver} needs {link.needed}"
       :conflicting_delays(DelayConflict { sender, receiver, first, second }) =>
