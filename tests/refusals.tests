@@ -1,6 +1,6 @@
 // The claims say when a call is refused. This checks the reason that it gives.
 
-import timegrant { Input, Model, max_time }
+import timegrant { Coordinator, Input, Model, max_time }
 import ./helpers { grants, reason, started }
 
 test "each refusal names the right models and times" {
@@ -46,4 +46,26 @@ test "an early send is told its link's earliest time, when its sender is held to
   expect reason(() => plant.send("pump", "far", 149, "open"))
     == "pump can't send to far for 149, as that link's earliest time is 150"
   plant.send("pump", "far", 150, "open")
+}
+
+test "a waiting model's send is refused for a bad name first" {
+  var plant = Coordinator<Text>.new([
+    Model { name: "pump", lookahead: 1 },
+    Model { name: "tank", lookahead: 1, inputs: ["pump"] },
+    Model { name: "old", lookahead: 1, inputs: ["pump"] },
+  ])
+
+  _ = plant.retire("old")
+  expect plant.next_grant()?.model == "pump"
+  plant.request_step("pump", 10)
+  (sender, receiver, words) = each(
+    ("pump", "nobody", "there is no model named nobody"),
+    ("pump", "old", "old has retired"),
+    ("pump", "tank", "pump is still waiting for a grant"),
+    ("pump", "pump", "pump is still waiting for a grant"),
+    ("old", "nobody", "old has retired"),
+    ("nobody", "old", "there is no model named nobody"),
+  )
+
+  expect reason(() => plant.send(sender, receiver, 20, "open")) == words
 }
