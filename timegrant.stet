@@ -183,6 +183,7 @@ pub fn Coordinator.connect(edit self, sender: Str, receiver: Str, delay: Delay =
     delay == 0 and @is_loop_with_link(sender, receiver, names)
   }
 
+  claim if fails reason { (old self).blames_names_first(reason, sender, receiver) }
   claim if fails { identical(self, old self) }
 
   // A refusal gives the new link's promise, or both of the delays.
@@ -331,6 +332,7 @@ pub fn Coordinator.next_grant(edit self) -> Grant<T>? {
 pub fn Coordinator.send(edit self, sender: Str, receiver: Str, time: Int, take payload: T)
     fails Refusal {
   claim succeeds == (old self).may_send(sender, receiver, time)
+  claim if fails reason { (old self).blames_names_first(reason, sender, receiver) }
   claim if fails { identical(self, old self) }
 
   // No accepted message breaks its link's promise.
@@ -387,6 +389,7 @@ pub fn Coordinator.send(edit self, sender: Str, receiver: Str, time: Int, take p
 pub fn Coordinator.request_step(edit self, model: Str, to: Int, lookahead: Lookahead? = none)
     fails Refusal {
   claim (succeeds or fails :zero_lookahead_loop(_)) == (old self).may_request(model, to)
+  claim if fails reason { (old self).blames_bad_name(reason, model) }
   claim if fails :zero_lookahead_loop(names) {
     lookahead == 0 and @is_loop_without_lookahead(model, names)
   }
@@ -413,6 +416,7 @@ pub fn Coordinator.request_next_event(
   lookahead: Lookahead? = none,
 ) fails Refusal {
   claim (succeeds or fails :zero_lookahead_loop(_)) == (old self).may_request(model, until)
+  claim if fails reason { (old self).blames_bad_name(reason, model) }
   claim if fails :zero_lookahead_loop(names) {
     lookahead == 0 and @is_loop_without_lookahead(model, names)
   }
@@ -595,6 +599,16 @@ spec fn Coordinator.mail_for(self, model: Str) -> [Message<T>] { @inboxes[@ids[m
 
 spec fn Coordinator.is_live(self, model: Str) -> Bool {
   @ids.has(model) and @clock_of(model).phase is not :retired
+}
+
+// If the model is unknown or has retired, that's the reason given.
+spec fn Coordinator.blames_bad_name(self, reason: Refusal, model: Str) -> Bool {
+  if not @ids.has(model) { return reason is :unknown_model(name) and name == model }
+  @is_live(model) or (reason is :retired(name) and name == model)
+}
+
+spec fn Coordinator.blames_names_first(self, reason: Refusal, sender: Str, receiver: Str) -> Bool {
+  @blames_bad_name(reason, if @is_live(sender) { receiver } else { sender })
 }
 
 spec fn Coordinator.has_link(self, from: Id, to: Id) -> Bool {
