@@ -29,6 +29,7 @@
 - A retired model's name can't be used again, and a small record of it is kept for the rest of the run.
 - A model may be its own input, if it has some lookahead or that link has a delay.
 - A call that's wrong in several ways is refused for a bad name first, then for two delays on one link, then for a loop, and last for a link that has promised too little.
+- A send is refused first for an unknown or retired sender, then for such a receiver, then because the sender is waiting, then for a missing link, and last for its time.
 - Every early send is refused as `:breaks_lookahead`, whether the cause is the lookahead, the link's delay or a promise that its sender is held to. The words blame none of them: "pump can't send to tank for 11, as that link's earliest time is 100".
 - If a call would make several loops with a total of zero, the refusal names just one, which may not be the shortest. It names the models in the loop's order, and may begin at any of them.
 - When grants tie for earliest, or links tie for the least promise, the model that was admitted first is chosen.

@@ -144,6 +144,7 @@ With 10 models, a grant takes under 1 µs. A request costs more the more models'
 - A model's lookahead is the last one that was accepted for it, and `lookahead` returns it.
 - A model that shortens its lookahead is held to what it had promised just before that request. Nothing else holds a model to a promise.
 - A refused call changes nothing.
+- A send, a request or a `connect` that names an unknown or retired model is refused for that model, whatever else is wrong. The sender comes before the receiver.
 
 **Loops and links**
 - No Coordinator ever has a loop whose lookaheads and delays total zero, whether from setup, `admit`, `connect` or a new lookahead. When a call is refused for one, the loop that it names is one that the call would really have made, and has that total.
@@ -174,8 +175,8 @@ With 10 models, a grant takes under 1 µs. A request costs more the more models'
 
 - One sender's messages for the same time come in the order that they were sent.
 - A run gives each model the same grants and messages whichever simulators are faster. That's for models that are all there from setup, and retire at a simulated time of their own, since the moment of any other change is up to you. They may change their lookaheads, so long as none is refused for a loop. Speed does decide whether a message that's too late for a retiring receiver is refused or handed back.
-- The reason that a refusal gives, unless it's a loop, and that a loop names each of its models only once.
-- The models that any other refusal names, and the two delays in a refusal from setup or `admit`.
+- The reason that a refusal gives and the models that it names, apart from what's proved above of loops, bad names and early sends.
+- A refusal's words, that a loop names each of its models only once, and the two delays in a refusal from setup or `admit`.
 - A long quiet stretch costs nothing extra, even in a loop whose whole total is one tick of delay, or has a model that's held to a promise.
 - `listeners` names each model once, in the order that they were admitted.
 - A program that adds the package can be released. Its release proves some of the package's claims again for its own payloads, so the scripts in test/ release this page's examples in new projects, and a program that makes every call under `must terminate`.

@@ -370,8 +370,9 @@ pub fn Coordinator.send(edit self, sender: Str, receiver: Str, time: Int, take p
       and @keeps_other_times(old self, receiver)
   }
 
-  from = @running_id(sender)
+  from = @live_id(sender)
   to = @live_id(receiver)
+  @check_running(from)
   delay = @timeline.clocks[to].inputs.get(from) else fail :not_an_input(Link { sender, receiver })
   earliest = link_promise(@timeline.clocks[from].own_promise(), delay)
   if time < earliest {
@@ -566,14 +567,15 @@ fn Coordinator.live_id(self, model: Str) -> Id fails Refusal {
 }
 
 // A request raises the model's promise, so it can't send or ask again until it has its grant.
-fn Coordinator.running_id(self, model: Str) -> Id fails Refusal {
-  id = @live_id(model)
-  if @timeline.clocks[id].is_waiting() { fail :still_waiting(model) }
-  id
+fn Coordinator.check_running(self, id: Id) fails Refusal {
+  proved require id < @names.size
+
+  if @timeline.clocks[id].is_waiting() { fail :still_waiting(@names[id]) }
 }
 
 fn Coordinator.requester_id(self, model: Str, time: Int) -> Id fails Refusal {
-  id = @running_id(model)
+  id = @live_id(model)
+  @check_running(id)
   granted = @timeline.clocks[id].time
   if time < granted {
     fail :cannot_rewind(BackwardRequest { model, time, granted })
