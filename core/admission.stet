@@ -150,8 +150,9 @@ proof fn newcomers_make_no_knot(
   prove every group: List<Id> {
     if is_instant_knot(clocks, group) { is_declared_knot(models, first, group) }
   } by {
-    // No newcomer feeds an older model, so any of those would have been a knot already.
     older = group.filter(id => id < first)
+
+    // No newcomer feeds an older model, so any of those would have been a knot already.
     prove every id in older {
       any input in older { before[id].inputs.get(input) == 0 }
     }

@@ -175,6 +175,7 @@ pub fn find_loop_without_lookahead(clocks: [ModelClock], model: Id) -> List<Id>?
       }
     }
 
+    // So there are no others.
     prove not is_instant_knot(clocks, others)
   }
 

@@ -20,7 +20,7 @@ pub type Timeline {
   blockers: List<Blocker?>,
 }
   claim are_justified(@clocks, @promises) and are_tight(@clocks, @promises)
-  // Every grant that's safe is in the queue, and every other has a blocker.
+  // Every grant that's safe is in the queue, and every other that's awaited has a blocker.
   claim is_queue_for(@clocks, @ready) and @blockers.size == @clocks.size
   claim every id in 0..@clocks.size { is_tracked(@clocks, @promises, @ready, @blockers, id) }
   // Every link has promised a time after its receiver's last grant.
