@@ -1,8 +1,7 @@
 # Notes
 
 ## Open questions
-- **Should a shorter lookahead that would take a promise back be accepted?** A model at 0 with a lookahead of 100 has promised 100, and a listener may have been granted 99. If it steps to 10 with a lookahead of 1, the ticket's words would have it promise 11, against rules 1 and 3. We accept the request and hold the model to 100, so a send for 11 is refused. The alternative is to refuse the request. But for a next event, that would either depend on how far the model's inputs had run, against rule 7, or refuse nearly every shorter lookahead.
-- **May speed decide which request is refused for a loop?** If the last two models with any lookahead in a loop both ask for 0, rule 4 accepts the first request and refuses the second. A request for 0 can also race with one that gives the loop some lookahead elsewhere. We check the loop as it stands at each call, as `connect` does. So rule 7 relies on simulators not racing like that, and README.md says how to avoid it. The alternative is to refuse a change to 0 in any loop with no delay, even one whose total would stay above zero, which setup accepts.
+None.
 
 ## Rules that must always hold
 1. No model receives a message at or before a time that it has already been granted.
@@ -11,7 +10,8 @@
 4. A loop whose lookaheads and delays total zero is rejected, and no other loop is.
 5. Every accepted message is delivered once and in order, or handed back when its receiver retires.
 6. Nobody waits without cause: each wait names a neighbor whose link could still bring a message in time, and the models are never all stuck.
-7. For a fixed set of models, what each is granted and delivered doesn't depend on which simulator runs faster.
+7. For a fixed set of models, what each is granted and delivered doesn't depend on which simulator runs faster. That leaves out a change of lookahead to 0 that races with another request, or with a retirement, in the same loop.
+8. A program that uses the package can be released, whatever its payloads, even under `must terminate`.
 
 ## Other rules
 - A grant carries every message up to and including its time, so it waits until every link into the model has promised a later one.
@@ -20,8 +20,8 @@
 - A message from before a model's `start` comes with its first grant.
 - The speed that README.md gives for 10,000 models is enough.
 - A request may change its model's lookahead. The new one counts as soon as the request is accepted, in the model's promise and in the totals of its loops.
-- A model that shortens its lookahead is held to what it had promised just before that request, until its time plus the new lookahead passes that.
-- A request whose lookahead would leave a loop with a total of zero is refused as `:zero_lookahead_loop`, unless its model or its time is wrong too.
+- A shorter lookahead is accepted, and the model is held to what it had promised just before that request, until its time plus the new lookahead passes that.
+- A request whose lookahead would leave a loop with a total of zero is refused as `:zero_lookahead_loop`, unless its model or its time is wrong too. That goes by the loop as it stands at that call.
 - A model that's waiting for a grant can't send, or change its request. It can be retired.
 - A model may ask for its current time again, and is granted it with no messages.
 - A request for the next event always has a limit. With none, an idle model would promise never to send again, and could then never take a new input.

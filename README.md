@@ -122,7 +122,7 @@ to 110 with 2: promises 112
 
 **A shorter lookahead doesn't take a promise back.** The pump's listeners may already have been granted 109, so at 20 it's held to 110, and a send for 22 would be refused. A running model's earliest send is always for `promise(model)` plus the link's delay, so work from that if you shorten a lookahead.
 
-**A loop still needs some lookahead or delay.** A request that would leave one with a total of zero is refused as `:zero_lookahead_loop`. That goes by the other models' lookaheads at the moment of the call, so if several in one loop change to or from 0, speed can decide who's refused. To rule that out, give each loop a delay, or one model whose lookahead is never 0.
+**A loop still needs some lookahead or delay.** A request that would leave one with a total of zero is refused as `:zero_lookahead_loop`. That goes by the loop as it stands at that call. So if a change to 0 races with another request or a retirement in the same loop, speed can decide whether it's refused. To rule that out, give each loop a delay, or one model whose lookahead is never 0.
 
 ### More examples, and speed
 
@@ -174,7 +174,7 @@ With 10 models, a grant takes under 1 µs. A request costs more the more models'
 ## What's only tested
 
 - One sender's messages for the same time come in the order that they were sent.
-- A run gives each model the same grants and messages whichever simulators are faster. That's for models that are all there from setup, and retire at a simulated time of their own, since the moment of any other change is up to you. They may change their lookaheads, so long as none is refused for a loop. Speed does decide whether a message that's too late for a retiring receiver is refused or handed back.
+- A run gives each model the same grants and messages whichever simulators are faster. That's for models that are all there from setup, and retire at a simulated time of their own, since the moment of any other change is up to you. They may change their lookaheads, but this leaves out a change to 0 that races with another request or a retirement in the same loop. Speed does decide whether a message that's too late for a retiring receiver is refused or handed back.
 - The reason that a refusal gives and the models that it names, apart from what's proved above of loops, bad names and early sends.
 - A refusal's words, that a loop names each of its models only once, and the two delays in a refusal from setup or `admit`.
 - A long quiet stretch costs nothing extra, even in a loop whose whole total is one tick of delay, or has a model that's held to a promise.
