@@ -4,7 +4,7 @@ A Stet package that coordinates simulators which can't rewind. Each model declar
 
 ## Using it
 
-Add it with `stet add PATH_TO_THIS_FOLDER sim/timegrant`. A program that uses it can be released with any type of payload, and may say `must terminate`.
+Add it with `stet add PATH_TO_THIS_FOLDER sim/timegrant`. A program that uses it can be released with any type of payload, and may say `must terminate` or `must only panic explicitly`. It can't say `must not panic`, which also covers Stet's own libraries, and a count of messages.
 
 ```stet
 import sim/timegrant { Coordinator, Model }
@@ -128,9 +128,13 @@ to 110 with 2: promises 112
 
 examples/heating.stet has a feedback loop, and a model that joins and leaves midway. examples/benchmark.stet times large runs. Build either as in `stet build examples/heating.stet -o tmp/heating`.
 
-With 10 models, a grant takes under 1 µs. A request costs more the more models' promises it raises: with 10,000 models, a grant took up to 4 µs with fixed steps, and up to about 300 µs when all of them awaited events, or 400 µs with uneven delays. A long quiet stretch of simulated time costs nothing extra. Two other costs grow with the square of a network's size:
-- A request may look at every input of the models that it feeds. With 10,000 models feeding one that awaits events, a grant took 9 µs, and with 40,000 it took 38 µs.
-- A `connect` with no delay, between two models with no lookahead, searches all that the receiver reaches with no delay. Connecting a chain of 20,000 from its far end took 14 s, so declare such links as `inputs`, which are searched just once. A request that changes a lookahead to 0 makes the same search from its model, and doing that all along such a chain took 16 s.
+With 10 models, a grant takes under 1 µs. A request costs more the more models' promises it raises: with 10,000 models and a few links each, a grant took about 1 µs at most with fixed steps, and up to about 400 µs when all of them awaited events, or 550 µs with uneven delays. A long quiet stretch of simulated time costs nothing extra.
+
+A fixed step costs in proportion to its own model's links, in whatever order the inputs are listed and the requests come. With 9,900 sources all feeding 100 collectors, 30 steps took under 1 s, and with 1,000 models that all feed each other, 150 steps took 5 s. test/large_runs.sh times those. Connecting 40,000 models to a hub that feeds nobody took under 0.1 s, even with no lookahead, and so did changing 40,000 of its inputs' lookaheads to 0.
+
+Two costs grow with the square of a network's size:
+- A request may look at every input of a model that it feeds, if that model awaits an event. With 10,000 models feeding one, a grant took 20 µs, and with 40,000 it took 70 µs.
+- A `connect` with no delay, between two models with no lookahead, searches all that the receiver reaches with no delay. Connecting a chain of 20,000 from its far end took about 35 s, so declare such links as `inputs`, which are searched just once. A request that changes a lookahead to 0 makes the same search from its model, and doing that all along such a chain took as long.
 
 ## What's proved
 
@@ -180,6 +184,7 @@ With 10 models, a grant takes under 1 µs. A request costs more the more models'
 - A long quiet stretch costs nothing extra, even in a loop whose whole total is one tick of delay, or has a model that's held to a promise.
 - `listeners` names each model once, in the order that they were admitted.
 - A program that adds the package can be released. Its release proves some of the package's claims again for its own payloads, so the scripts in test/ release this page's examples in new projects, and a program that makes every call under `must terminate`.
+- A model with many inputs doesn't slow their fixed steps or retirements while it awaits a step, or a search for a loop that reaches it.
 - A retired model leaves only a small record in memory, however many messages and links it had.
 
 Long random runs also compare the package with a plain coordinator that uses classic null messages. They use small times, times up to `max_time`, and huge lookaheads, each with and without delays of the same sizes, and with lookaheads that are fixed or that change. Those that mix tiny and huge ones use a plain search for the promises instead, since null messages would take years.
