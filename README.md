@@ -4,7 +4,7 @@ A Stet package that coordinates simulators which can't rewind. Each model declar
 
 ## Using it
 
-Add it with `stet add PATH_TO_THIS_FOLDER sim/timegrant`. A program that uses it can be released with any type of payload, and may say `must terminate` or `must only panic explicitly`. It can't say `must not panic`, which also covers Stet's own libraries, and a count of messages.
+Add it with `stet add PATH_TO_THIS_FOLDER sim/timegrant`, which takes a minute or two the first time on a machine. A program that uses it can be released with any type of payload, and may say `must terminate` or `must only panic explicitly`. It can't say `must not panic`, which also covers Stet's own libraries, and a count of messages.
 
 ```stet
 import sim/timegrant { Coordinator, Model }
