@@ -37,14 +37,14 @@ tank at 3: water from pump
 tank at 13: water from pump
 ```
 
-A model takes a grant, sends its messages, and asks for its next time. Its first grant is for its `start`, which is 0 unless you set it. The Coordinator never runs a model or blocks. To run simulators in parallel, collect every grant that's ready, and pass on each simulator's calls as they come. A receiver may then retire while its sender is still working, even at the end of a run, so catch `:retired` from `send`.
+A model takes a grant, sends its messages, and asks for its next time. Its first grant is for its `start`, which is 0 unless you set it. A message from before its `start` comes with that first grant. The Coordinator never runs a model or blocks. To run simulators in parallel, collect every grant that's ready, and pass on each simulator's calls as they come. A receiver may then retire while its sender is still working, even at the end of a run, so catch `:retired` from `send`.
 
 | Call | What it does |
 |-|-|
 | `next_grant()` | Returns the earliest safe grant, with the model's messages up to and including that time. They're ordered by time, then by the sender's name, then as they were sent. It returns none if nobody can advance until a running model does, or if all have retired. |
 | `send(sender, receiver, time, payload)` | Sends from a running model, for a time that's at least its last grant, plus its lookahead, plus the link's delay, and that keeps the link's promise. An earlier one is refused, with the earliest time for that link. |
-| `request_step(model, to, lookahead = none)` | Asks for exactly that time. Either kind of request may give a new lookahead. |
-| `request_next_event(model, until, lookahead = none)` | Asks for the time of the model's next message, or `until` if none comes sooner. |
+| `request_step(model, to, lookahead = none)` | Asks for exactly that time. A model may ask for its current time again, and is granted it with no messages. Either kind of request may give a new lookahead. |
+| `request_next_event(model, until, lookahead = none)` | Asks for the time of the model's next message, or `until` if none comes sooner. There's always a limit, since with none an idle model would promise never to send again, and could then never take a new input. |
 | `status(model)` | Says whether it's running, ready, retired or waiting. A wait names the neighbor that's responsible, and its link's promise. |
 | `admit(models)` | Adds models midway. |
 | `connect(sender, receiver, delay = 0)` | Gives a model a new input. The new link has to promise at least `earliest_input(receiver)`, so start a newcomer there. A sender that's behind can join over a long enough link, but otherwise may never catch up with a receiver that awaits an event. To replace an input, connect the new one before you retire the old, or that receiver may promise to stay quiet up to its `until`. |
