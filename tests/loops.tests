@@ -26,6 +26,20 @@ test "one tick of lookahead anywhere in a loop keeps it moving" {
   }
 }
 
+test "which of two loops is named doesn't depend on a model's other inputs" {
+  bystanders = List.filled_by(each(0, 10), index => "bystander{index}")
+  (first, last) = each(("left", "right"), ("right", "left"))
+  var plant = Coordinator<Text>.new(bystanders.map(name => Model { name, lookahead: 1 }))
+  plant.admit([
+    Model { name: "fork", lookahead: 0 },
+    Model { name: "left", lookahead: 0, inputs: ["fork"] },
+    Model { name: "right", lookahead: 0, inputs: ["fork"] },
+    Model { name: "join", lookahead: 0, inputs: bystanders + [first, last] },
+  ])
+
+  expect reported_loop(() => plant.connect("join", "fork")) == ["fork", last, "join"]
+}
+
 fn has_instant_input(model: Model, name: Str) -> Bool {
   declared_inputs(model).has(Input { name, delay: 0 })
 }

@@ -1,7 +1,7 @@
 // The claims say when a call is refused. This checks the reason that it gives.
 
 import timegrant { Coordinator, Input, Model, max_time }
-import ./helpers { grants, reason, started }
+import ./helpers { grants, pump_and_tank, reason, started }
 
 test "each refusal names the right models and times" {
   var plant = started([
@@ -68,4 +68,44 @@ test "a waiting model's send is refused for a bad name first" {
   )
 
   expect reason(() => plant.send(sender, receiver, 20, "open")) == words
+}
+
+test "a newcomer is refused for a bad name, then for two delays, and last for a loop" {
+  var plant = Coordinator<Text>.new([Model { name: "pump", lookahead: 1 }])
+  with_loop = Model { name: "a", lookahead: 0, inputs: ["a", "pump"] }
+  with_two_delays = Model { ..with_loop, delayed_inputs: [Input { name: "pump", delay: 3 }] }
+  with_bad_name = Model { ..with_two_delays, inputs: ["a", "pump", "well"] }
+
+  expect reason(() => plant.admit([with_bad_name])) == "there is no model named well"
+  expect reason(() => plant.admit([with_two_delays]))
+    == "the link from pump to a can't have a delay of both 0 and 3"
+  expect reason(() => plant.admit([with_loop])) == "the loop through a has no lookahead"
+  expect plant.status("a") fails :unknown_model("a")
+}
+
+test "a link is refused for a loop before it's refused for being behind" {
+  var plant = Coordinator<Text>.new([
+    Model { name: "a", lookahead: 0 },
+    Model { name: "b", lookahead: 0, inputs: ["a"], start: 20 },
+  ])
+
+  expect grants(edit plant) == "a 0"
+  plant.request_step("a", 30)
+  expect grants(edit plant) == "b 20, a 30"
+  plant.admit([Model { name: "c", lookahead: 0, inputs: ["b"] }])
+
+  expect reason(() => plant.connect("c", "a")) == "the loop through a, b, c has no lookahead"
+  expect reason(() => plant.connect("c", "a", delay: 1)) == "c has promised 1, and a needs 31"
+  plant.connect("c", "a", delay: 31)
+}
+
+test "a missing link or a waiting model is blamed before a bad time" {
+  var plant = pump_and_tank()
+  for time in [-1, max_time + 1] {
+    expect reason(() => plant.send("tank", "pump", time, "full")) == "tank isn't an input of pump"
+  }
+
+  plant.request_step("tank", 3)
+  expect reason(() => plant.send("tank", "pump", -1, "full")) == "tank is still waiting for a grant"
+  expect reason(() => plant.request_step("tank", -1)) == "tank is still waiting for a grant"
 }

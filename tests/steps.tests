@@ -98,3 +98,20 @@ test "a refusal says what would have been accepted" {
   expect reason == "pump can't send to tank for 4, as that link's earliest time is 5"
   plant.send("pump", "tank", 5, "open")
 }
+
+test "waits and grants that tie go by admission, and messages that tie go by name" {
+  var plant = started([
+    Model { name: "valve", lookahead: 5 },
+    Model { name: "pump", lookahead: 5 },
+    Model { name: "tank", lookahead: 1, inputs: ["pump", "valve"] },
+  ])
+
+  plant.request_step("tank", 5)
+  expect plant.status("tank") == :waiting(Wait { time: 5, neighbor: "valve", promise: 5 })
+  plant.send("valve", "tank", 5, "one")
+  plant.send("pump", "tank", 5, "two")
+  plant.send("pump", "tank", 5, "three")
+  plant.request_step("pump", 1)
+  plant.request_step("valve", 1)
+  expect grants(edit plant) == "valve 1, pump 1, tank 5 (two three one)"
+}
