@@ -37,18 +37,18 @@ fn make_move(edit plant: Coordinator<Text>, sensor: Str, move: Move) {
 }
 
 // Whether the hub's step has to wait for all of the sensors, just the last to move, or none.
-type Wait = for_all | for_last | ready
+type Laggards = everyone | last_mover | nobody
 
 test "a hub's step takes linear work, however its inputs are listed and move on" {
   set_time_limit(120s)
   var rng = random.new(1)
   listed = sensors_in(each(Order.all), edit rng)
   movers = sensors_in(each(Order.all), edit rng)
-  (move, wait) = (each(Move.all), each(Wait.all))
+  (move, laggards) = (each(Move.all), each(Laggards.all))
   last = movers[sensor_count - 1]
-  sensors = sensors_in(:forward, edit rng).map(name => Model {
-    name,
-    lookahead: if wait is :for_all or (wait is :for_last and name == last) { 10 } else { 11 },
+  sensors = sensors_in(:forward, edit rng).map(name => {
+    is_laggard = laggards is :everyone or (laggards is :last_mover and name == last)
+    Model { name, lookahead: if is_laggard { 10 } else { 11 } }
   })
 
   tasks.isolated(limits: linear_work, () => {

@@ -1,10 +1,7 @@
 import timegrant {
-  Coordinator, Delay, DelayConflict, EarlySend, Input, LateLink, Link, Model, Wait, end_of_time,
-  max_time,
+  Coordinator, DelayConflict, EarlySend, Input, LateLink, Link, Model, Wait, end_of_time, max_time,
 }
-import ./helpers { grants, pump_and_tank, started }
-
-fn delayed(name: Str, delay: Delay) -> Input { Input { name, delay } }
+import ./helpers { delayed, grants, pump_and_tank, source_valve_and_tank, started }
 
 test "a slow link lets its receiver run ahead, and doesn't slow a quick one" {
   var plant = started([
@@ -50,12 +47,7 @@ test "a wait names the input whose link has promised least" {
 }
 
 test "delays add up along a chain" {
-  var plant = started([
-    Model { name: "source", lookahead: 1 },
-    Model { name: "valve", lookahead: 2, delayed_inputs: [delayed("source", 10)] },
-    Model { name: "tank", lookahead: 1, delayed_inputs: [delayed("valve", 5)] },
-  ])
-
+  var plant = source_valve_and_tank(valve_lookahead: 2)
   plant.request_next_event("valve", until: 100)
   expect plant.promise("valve") == 13
   plant.request_step("tank", 17)
@@ -64,7 +56,8 @@ test "delays add up along a chain" {
   expect plant.status("tank") == :waiting(Wait { time: 18, neighbor: "valve", promise: 18 })
 }
 
-fn control_loop(reading: Input) -> List<Model> {
+// The plant and its controller feed each other, and a gauge listens from outside the loop.
+fn gauged_loop(reading: Input) -> List<Model> {
   [
     Model { name: "plant", lookahead: 0, inputs: ["controller"] },
     Model { name: "controller", lookahead: 0, delayed_inputs: [reading] },
@@ -73,11 +66,11 @@ fn control_loop(reading: Input) -> List<Model> {
 }
 
 test "a loop with no lookahead is accepted if it has a delay" {
-  expect Coordinator<Text>.new(control_loop(Input { name: "plant" })) fails :zero_lookahead_loop([
+  expect Coordinator<Text>.new(gauged_loop(Input { name: "plant" })) fails :zero_lookahead_loop([
     "plant", "controller",
   ])
 
-  var site = Coordinator<Text>.new(control_loop(delayed("plant", 5)))
+  var site = Coordinator<Text>.new(gauged_loop(delayed("plant", 5)))
   expect grants(edit site) == "controller 0"
   site.request_step("controller", 10)
   expect grants(edit site) == "plant 0"
@@ -86,7 +79,7 @@ test "a loop with no lookahead is accepted if it has a delay" {
 }
 
 test "the loop that's named midway is the one with no delay, though another is shorter" {
-  var site = Coordinator<Text>.new(control_loop(delayed("plant", 5)))
+  var site = Coordinator<Text>.new(gauged_loop(delayed("plant", 5)))
   expect site.connect("gauge", "controller") fails :zero_lookahead_loop([
     "controller", "plant", "gauge",
   ])

@@ -1,4 +1,4 @@
-import timegrant { Coordinator, Model, Wait, max_time }
+import timegrant { Model, Wait, max_time }
 import ./helpers { grants, pump_and_tank, started }
 
 test "a request for the next event stops at each message, and then at its limit" {

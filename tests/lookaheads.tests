@@ -1,7 +1,7 @@
 import sim
 import tasks
-import timegrant { Coordinator, Input, Lookahead, Model, Refusal, Wait, end_of_time, max_time }
-import ./helpers { grants, pump_and_tank, started }
+import timegrant { Coordinator, Model, Refusal, Wait, end_of_time, max_time }
+import ./helpers { chain, grants, pump_and_tank, source_valve_and_tank, started }
 
 test "asking for a lookahead is refused unless the model is live" {
   var plant = pump_and_tank()
@@ -50,18 +50,6 @@ test "a model in a transient can send sooner after its grant" {
   expect_earliest_send(edit plant, "pump", 32)
   plant.request_step("pump", 31)
   expect grants(edit plant) == "pump 31, tank 32 (water)"
-}
-
-fn source_valve_and_tank(valve_lookahead: Lookahead) -> Coordinator<Text> {
-  started([
-    Model { name: "source", lookahead: 1 },
-    Model {
-      name: "valve",
-      lookahead: valve_lookahead,
-      delayed_inputs: [Input { name: "source", delay: 10 }],
-    },
-    Model { name: "tank", lookahead: 1, delayed_inputs: [Input { name: "valve", delay: 5 }] },
-  ])
 }
 
 test "a model that awaits an event promises its new lookahead after it could be woken" {
@@ -175,15 +163,11 @@ test "a quiet loop reaches a distant event at once, while one of its models is h
 }
 
 test "a step doesn't visit the 10,000 models behind one that's held to a promise" {
-  names = List.filled_by(10_002, index => "m{index}")
-  var plant = started(List.filled_by(names.size, index => Model {
-    name: names[index],
-    lookahead: if index == 1 { 1_000_000 } else { 1 },
-    inputs: names[max(index - 1, 0)..index],
-  }))
-
-  for name in names[1..] {
-    plant.request_next_event(name, until: max_time, lookahead: 1)
+  var models = chain(10_002, lookahead: 1)
+  models[1].lookahead = 1_000_000
+  var plant = started(models)
+  for model in models[1..] {
+    plant.request_next_event(model.name, until: max_time, lookahead: 1)
   }
 
   // If each did, these would run out of time.

@@ -1,6 +1,6 @@
 import random { Rng }
-import timegrant { Coordinator, Delay, Input, Lookahead, Model, Refusal }
-import ./helpers { declared_inputs, grants, started }
+import timegrant { Coordinator, Delay, Lookahead, Model, Refusal }
+import ./helpers { chain, declared_inputs, delayed, grants, reported_loop, ring, started }
 
 fn control_loop(plant_lookahead: Lookahead) -> List<Model> {
   [
@@ -41,7 +41,7 @@ test "which of two loops is named doesn't depend on a model's other inputs" {
 }
 
 fn has_instant_input(model: Model, name: Str) -> Bool {
-  declared_inputs(model).has(Input { name, delay: 0 })
+  declared_inputs(model).has(delayed(name, 0))
 }
 
 // Whether a walk of this many links can end at the model, with no lookahead or delay on the way.
@@ -56,11 +56,6 @@ fn ends_instant_walk(models: [Model], model: Model, links: Int) -> Bool {
 
 fn has_instant_loop(models: [Model]) -> Bool {
   models.any(model => ends_instant_walk(models, model, models.size))
-}
-
-fn reported_loop(call: fn() fails Refusal) -> List<Text> {
-  call() catch :zero_lookahead_loop(names) { return names }
-  []
 }
 
 // `models` is what the call would leave. It has to be refused just if they have a loop whose
@@ -92,19 +87,33 @@ test "of all setups of three models, just those with such a loop are rejected" {
   }
 }
 
+data NumberedLink { from: Int, to: Int, delay: Delay }
+
+const wiring_count = 3.pow(9)
+
+// One of the ways to link three models. Each possible link has a digit of the number in base 3,
+// which is its delay, or 2 if it's left out.
+fn links_of(wiring: Int) -> List<NumberedLink> {
+  var links = List<NumberedLink>()
+  for place in 0..9 {
+    digit = wiring / 3.pow(place) % 3
+    if digit < 2 {
+      links.push(NumberedLink { from: place / 3, to: place % 3, delay: digit })
+    }
+  }
+
+  links
+}
+
 test "of all ways to link three models with no lookahead, just those with such a loop are refused" {
   set_time_limit(120s)
   names: List<Text> = ["a", "b", "c"]
-  for wiring in 0..3.pow(9) {
-    // Each link has a digit in base 3, which is its delay, or 2 if it's left out.
+  for wiring in 0..wiring_count {
     var models = names.map(name => Model { name, lookahead: 0 })
     var plant = Coordinator<Text>.new(models)
-    for link in 0..9 {
-      (from, to) = (link / 3, link % 3)
-      delay: Delay = wiring / 3.pow(link) % 3
-      if delay == 2 { continue }
+    for NumberedLink { from, to, delay } in links_of(wiring) {
       had_loop = has_instant_loop(models)
-      models[to].delayed_inputs.push(Input { name: names[from], delay })
+      models[to].delayed_inputs.push(delayed(names[from], delay))
       if not had_loop {
         expect_loop_verdict(models, () => plant.connect(names[from], names[to], delay))
       }
@@ -117,14 +126,10 @@ test "of all ways to link three models with no lookahead, just those with such a
 test "however three models are linked, just the requests that leave such a loop are refused" {
   set_time_limit(120s)
   names: List<Text> = ["a", "b", "c"]
-  for wiring in 0..3.pow(9) {
-    // The digits are as above.
+  for wiring in 0..wiring_count {
     var models = names.map(name => Model { name, lookahead: 1 })
-    for link in 0..9 {
-      delay: Delay = wiring / 3.pow(link) % 3
-      if delay < 2 {
-        models[link % 3].delayed_inputs.push(Input { name: names[link / 3], delay })
-      }
+    for NumberedLink { from, to, delay } in links_of(wiring) {
+      models[to].delayed_inputs.push(delayed(names[from], delay))
     }
 
     var plant = started(models)
@@ -166,33 +171,24 @@ test "in a network that grows, just the calls that would close such a loop are r
 }
 
 test "a loop of 20,000 models is found at setup and by connect, until one of them retires" {
-  names = List.filled_by(20_000, index => "m{index}")
-  var chain = List.filled_by(names.size, index => Model {
-    name: names[index],
-    lookahead: 0,
-    inputs: names[max(index - 1, 0)..index],
-  })
-
+  models = chain(20_000, lookahead: 0)
+  names = models.map(model => model.name)
   (first, last) = (names[0], names[names.size - 1])
-  var plant = Coordinator<Text>.new(chain.reversed())
+  var plant = Coordinator<Text>.new(models.reversed())
   expect reported_loop(() => plant.connect(last, first)) == names
   _ = plant.retire("m7")
   plant.connect(last, first)
 
-  chain[0].inputs.push(last)
-  expect reported_loop(() => { _ = Coordinator<Text>.new(chain) }) == names
+  expect reported_loop(() => { _ = Coordinator<Text>.new(ring(20_000, lookahead: 0)) }) == names
 }
 
 test "a loop of 20,000 models is found when the last of its lookahead would go" {
-  names = List.filled_by(20_000, index => "m{index}")
-  var plant = started(List.filled_by(names.size, index => Model {
-    name: names[index],
-    lookahead: if index == 0 { 1 } else { 0 },
-    inputs: [names[(index + names.size - 1) % names.size]],
-    start: index,
-  }))
-
-  expect reported_loop(() => plant.request_next_event("m0", until: 10, lookahead: 0)) == names
+  var models = ring(20_000, lookahead: 0)
+  models[0].lookahead = 1
+  for index in 0..models.size { models[index].start = index }
+  var plant = started(models)
+  expect reported_loop(() => plant.request_next_event("m0", until: 10, lookahead: 0))
+    == models.map(model => model.name)
 }
 
 test "a search for loops doesn't follow each of 2^100 paths" {

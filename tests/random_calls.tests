@@ -2,7 +2,7 @@
 
 import random { Rng }
 import timegrant { Coordinator, Delay, Input, Lookahead, Model, Refusal, Time, max_time }
-import ./helpers { reason }
+import ./helpers { delayed, reason }
 import ./reference { Reference }
 
 // A run's times count up from `origin`, in units that are picked from `units`. So do its
@@ -73,7 +73,7 @@ fn Trial.pick_delay(edit self) -> Delay {
 // They may repeat each other or the model's plain inputs, with the same delay or another.
 fn Trial.pick_delayed_inputs(edit self, names: [Text]) -> List<Input> {
   if @links is :instant { return [] }
-  names.filter(_ => @rng.chance(0.4)).map(name => Input { name, delay: @pick_delay() })
+  names.filter(_ => @rng.chance(0.4)).map(name => delayed(name, @pick_delay()))
 }
 
 fn Trial.admit(edit self) {

@@ -1,7 +1,7 @@
 // The claims say when a call is refused. This checks the reason that it gives.
 
-import timegrant { Coordinator, Input, Model, max_time }
-import ./helpers { grants, pump_and_tank, reason, started }
+import timegrant { Coordinator, Model, max_time }
+import ./helpers { delayed, grants, pump_and_tank, reason, started }
 
 test "each refusal names the right models and times" {
   var plant = started([
@@ -36,7 +36,7 @@ test "an early send is told its link's earliest time, when its sender is held to
   var plant = started([
     Model { name: "pump", lookahead: 100 },
     Model { name: "tank", lookahead: 1, inputs: ["pump"] },
-    Model { name: "far", lookahead: 1, delayed_inputs: [Input { name: "pump", delay: 50 }] },
+    Model { name: "far", lookahead: 1, delayed_inputs: [delayed("pump", 50)] },
   ])
 
   plant.request_step("pump", 10, lookahead: 1)
@@ -73,7 +73,7 @@ test "a waiting model's send is refused for a bad name first" {
 test "a newcomer is refused for a bad name, then for two delays, and last for a loop" {
   var plant = Coordinator<Text>.new([Model { name: "pump", lookahead: 1 }])
   with_loop = Model { name: "a", lookahead: 0, inputs: ["a", "pump"] }
-  with_two_delays = Model { ..with_loop, delayed_inputs: [Input { name: "pump", delay: 3 }] }
+  with_two_delays = Model { ..with_loop, delayed_inputs: [delayed("pump", 3)] }
   with_bad_name = Model { ..with_two_delays, inputs: ["a", "pump", "well"] }
 
   expect reason(() => plant.admit([with_bad_name])) == "there is no model named well"

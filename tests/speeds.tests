@@ -1,8 +1,8 @@
 // Runs whole simulations in which several models hold grants at once, and their calls interleave.
 
 import random { Rng }
-import timegrant { Coordinator, Delay, Grant, Input, Lookahead, Model, Time }
-import ./helpers { declared_inputs }
+import timegrant { Coordinator, Delay, Grant, Lookahead, Model, Time }
+import ./helpers { declared_inputs, delayed }
 
 const end_of_run = 60
 const names: List<Text> = ["a", "b", "c", "d", "e"]
@@ -68,7 +68,7 @@ fn random_models(edit rng: Rng, has_delays: Bool) -> List<Model> {
     candidates = if lookahead == 0 { names[..index] } else { names[..] }
     inputs = candidates.filter(_ => rng.chance(0.6))
     others = names.filter(other => has_delays and not inputs.has(other) and rng.chance(0.6))
-    delayed_inputs = others.map(other => Input { name: other, delay: rng.between(1, 9) })
+    delayed_inputs = others.map(other => delayed(other, rng.between(1, 9)))
     models.push(Model { name, lookahead, inputs, delayed_inputs })
   }
 
