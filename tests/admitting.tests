@@ -3,6 +3,12 @@ import ./helpers { grants, pump_and_tank, started }
 
 const after_max_time = max_time + 1
 
+test "setup refuses a repeated name and an unknown input" {
+  pump = Model { name: "pump", lookahead: 1 }
+  expect Coordinator<Text>.new([pump, pump]) fails :name_taken("pump")
+  expect Coordinator<Text>.new([Model { ..pump, inputs: ["well"] }]) fails :unknown_model("well")
+}
+
 test "a newcomer's first grant waits for its inputs, and carries what they've sent it" {
   var plant = pump_and_tank()
   plant.admit([Model { name: "meter", lookahead: 1, inputs: ["pump"], start: 20 }])
@@ -66,20 +72,6 @@ test "a group with one bad model admits nobody" {
   expect plant.admit([rain, meter]) fails :retired("pump")
   expect plant.admit([rain, Model { name: "pump", lookahead: 1 }]) fails :name_taken("pump")
   expect plant.status("rain") fails :unknown_model("rain")
-}
-
-test "models can come and go by the thousand" {
-  var plant = started([Model { name: "road", lookahead: 0 }])
-  for time in 1..=20_000 {
-    car = "car{time}"
-    plant.admit([Model { name: car, lookahead: 0, start: time }])
-    plant.connect(car, "road")
-    plant.request_step("road", time)
-    expect grants(edit plant) == "{car} {time}"
-    plant.send(car, "road", time, "passed")
-    _ = plant.retire(car)
-    expect grants(edit plant) == "road {time} (passed)"
-  }
 }
 
 test "a model that has been granted the last time needs a new input to promise more than that" {

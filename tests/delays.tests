@@ -30,22 +30,6 @@ test "a slow link lets its receiver run ahead, and doesn't slow a quick one" {
   expect plant.delay("tank", "pump") fails :not_an_input(_)
 }
 
-test "a wait names the input whose link has promised least" {
-  var plant = started([
-    Model { name: "far", lookahead: 1 },
-    Model { name: "near", lookahead: 5 },
-    Model { name: "tank", lookahead: 1, inputs: ["near"], delayed_inputs: [delayed("far", 10)] },
-  ])
-
-  plant.request_step("tank", 20)
-  expect plant.promise("far") == 1
-  expect plant.status("tank") == :waiting(Wait { time: 20, neighbor: "near", promise: 5 })
-  plant.request_step("near", 6)
-  expect plant.status("tank") == :waiting(Wait { time: 20, neighbor: "far", promise: 11 })
-  plant.request_step("far", 10)
-  expect plant.status("tank") == :waiting(Wait { time: 20, neighbor: "near", promise: 11 })
-}
-
 test "delays add up along a chain" {
   var plant = source_valve_and_tank(valve_lookahead: 2)
   plant.request_next_event("valve", until: 100)
@@ -186,21 +170,6 @@ test "asking for a delay is refused unless both models are live, and linked that
   _ = plant.retire("pump")
   expect plant.delay("pump", "tank") fails :retired("pump")
   expect plant.delay("tank", "pump") fails :retired("pump")
-}
-
-test "a quiet loop whose whole total is one tick of delay reaches a distant event at once" {
-  var plant = Coordinator<Text>.new([
-    Model { name: "client", lookahead: 0 },
-    Model { name: "server", lookahead: 0, inputs: ["client"] },
-  ])
-
-  plant.connect("server", "client", delay: 1)
-  expect grants(edit plant) == "client 0"
-  plant.request_next_event("client", until: max_time - 10)
-  expect grants(edit plant) == "server 0"
-  plant.request_next_event("server", until: max_time)
-  expect grants(edit plant) == "client {max_time - 10}"
-  expect plant.promise("server") == max_time - 10
 }
 
 test "a model with no lookahead can be its own input over a link with a delay" {

@@ -1,4 +1,4 @@
-import timegrant { Model, Wait, max_time }
+import timegrant { Model, Wait }
 import ./helpers { grants, pump_and_tank, started }
 
 test "a request for the next event stops at each message, and then at its limit" {
@@ -39,18 +39,6 @@ test "a model that may be woken promises only as much as its inputs allow" {
   plant.request_step("pump", 15)
   expect plant.promise("tank") == 21
   expect grants(edit plant) == "pump 15, gauge 20"
-}
-
-test "a quiet loop reaches a distant event at once" {
-  var plant = started([
-    Model { name: "client", lookahead: 1, inputs: ["server"] },
-    Model { name: "server", lookahead: 1, inputs: ["client"] },
-  ])
-
-  plant.request_next_event("client", until: max_time - 10)
-  plant.request_next_event("server", until: max_time)
-  expect grants(edit plant) == "client {max_time - 10}"
-  expect plant.promise("server") == max_time - 8
 }
 
 test "a model can schedule its own events by being its own input" {

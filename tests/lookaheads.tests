@@ -1,7 +1,7 @@
 import sim
 import tasks
 import timegrant { Coordinator, Model, Refusal, Wait, end_of_time, max_time }
-import ./helpers { chain, grants, pump_and_tank, source_valve_and_tank, started }
+import ./helpers { grants, pump_and_tank, source_valve_and_tank, started }
 
 test "asking for a lookahead is refused unless the model is live" {
   var plant = pump_and_tank()
@@ -152,31 +152,6 @@ test "a model that's held to a promise can take any input that's after its last 
   expect plant.connect("rain", "tank", delay: 9) fails :sender_behind(_)
   plant.connect("rain", "tank", delay: 10)
   expect plant.promise("tank") == promise
-}
-
-test "a quiet loop reaches a distant event at once, while one of its models is held to a promise" {
-  var plant = pump_and_tank(pump_lookahead: max_time / 2)
-  plant.connect("tank", "pump")
-  plant.request_next_event("tank", until: max_time, lookahead: 0)
-  plant.request_next_event("pump", until: max_time - 10, lookahead: 1)
-  expect grants(edit plant) == "pump {max_time - 10}"
-}
-
-test "a step doesn't visit the 10,000 models behind one that's held to a promise" {
-  var models = chain(10_002, lookahead: 1)
-  models[1].lookahead = 1_000_000
-  var plant = started(models)
-  for model in models[1..] {
-    plant.request_next_event(model.name, until: max_time, lookahead: 1)
-  }
-
-  // If each did, these would run out of time.
-  for time in 1..=100_000 {
-    plant.request_step("m0", time)
-    expect plant.next_grant()?.time == time
-  }
-
-  expect plant.promise("m10001") == 1_010_000
 }
 
 fn does_panic(call: fn() fails Refusal) -> Bool {

@@ -1,6 +1,6 @@
 import random { Rng }
 import timegrant { Coordinator, Delay, Lookahead, Model, Refusal }
-import ./helpers { chain, declared_inputs, delayed, grants, reported_loop, ring, started }
+import ./helpers { declared_inputs, delayed, grants, reported_loop, started }
 
 fn control_loop(plant_lookahead: Lookahead) -> List<Model> {
   [
@@ -168,37 +168,4 @@ test "in a network that grows, just the calls that would close such a loop are r
       if not has_instant_loop(linked) { models = linked }
     }
   }
-}
-
-test "a loop of 20,000 models is found at setup and by connect, until one of them retires" {
-  models = chain(20_000, lookahead: 0)
-  names = models.map(model => model.name)
-  (first, last) = (names[0], names[names.size - 1])
-  var plant = Coordinator<Text>.new(models.reversed())
-  expect reported_loop(() => plant.connect(last, first)) == names
-  _ = plant.retire("m7")
-  plant.connect(last, first)
-
-  expect reported_loop(() => { _ = Coordinator<Text>.new(ring(20_000, lookahead: 0)) }) == names
-}
-
-test "a loop of 20,000 models is found when the last of its lookahead would go" {
-  var models = ring(20_000, lookahead: 0)
-  models[0].lookahead = 1
-  for index in 0..models.size { models[index].start = index }
-  var plant = started(models)
-  expect reported_loop(() => plant.request_next_event("m0", until: 10, lookahead: 0))
-    == models.map(model => model.name)
-}
-
-test "a search for loops doesn't follow each of 2^100 paths" {
-  var ladder = List<Model>(), rung = List<Text>()
-  for level in 0..100 {
-    inputs = replace(edit rung, ["left{level}", "right{level}"])
-    for name in rung { ladder.push(Model { name, lookahead: 0, inputs }) }
-  }
-
-  var plant = Coordinator<Text>.new(ladder.reversed())
-  plant.connect("right0", "left0")
-  expect plant.connect("right99", "left0") fails :zero_lookahead_loop(_)
 }

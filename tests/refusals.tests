@@ -32,6 +32,22 @@ test "each refusal names the right models and times" {
     == "4611686018427387904 is after the last time, which is 4611686018427387903"
 }
 
+test "a time that's out of range is refused" {
+  var plant = pump_and_tank()
+  (negative, huge) = each((-1, max_time + 1), (Int.min_value(), Int.max_value()))
+  expect plant.send("pump", "tank", negative, "open") fails :breaks_lookahead(_)
+  expect plant.request_step("pump", negative) fails :cannot_rewind(_)
+  expect plant.send("pump", "tank", huge, "open") fails :past_max_time(_)
+  expect plant.request_next_event("pump", until: huge) fails :past_max_time(_)
+}
+
+test "a refusal says what would have been accepted" {
+  var plant = pump_and_tank()
+  expect reason(() => plant.send("pump", "tank", 4, "open"))
+    == "pump can't send to tank for 4, as that link's earliest time is 5"
+  plant.send("pump", "tank", 5, "open")
+}
+
 test "an early send is told its link's earliest time, when its sender is held to a promise" {
   var plant = started([
     Model { name: "pump", lookahead: 100 },

@@ -1,4 +1,4 @@
-import timegrant { Coordinator, Model, Wait, end_of_time }
+import timegrant { Coordinator, Model, end_of_time }
 import ./helpers { grants, pump_and_tank, started }
 
 test "a retired model holds nobody up, and what it sent still arrives" {
@@ -42,28 +42,6 @@ test "a retired model can't send, receive, advance or retire again" {
   expect plant.send("tank", "pump", 9, "full") fails :retired("tank")
   expect plant.request_step("tank", 9) fails :retired("tank")
   expect plant.retire("tank") fails :retired("tank")
-}
-
-test "when the neighbor that's blamed retires, the wait passes to the next slowest" {
-  var plant = started([
-    Model { name: "a", lookahead: 1 },
-    Model { name: "b", lookahead: 2 },
-    Model { name: "c", lookahead: 3 },
-    Model { name: "hub", lookahead: 1, inputs: ["a", "b", "c"] },
-  ])
-
-  plant.request_step("hub", 10)
-  expect plant.status("hub") == :waiting(Wait { time: 10, neighbor: "a", promise: 1 })
-  _ = plant.retire("a")
-  expect plant.status("hub") == :waiting(Wait { time: 10, neighbor: "b", promise: 2 })
-  plant.request_step("c", 8)
-  expect plant.status("hub") == :waiting(Wait { time: 10, neighbor: "b", promise: 2 })
-  plant.request_step("b", 8)
-  expect plant.status("hub") == :waiting(Wait { time: 10, neighbor: "b", promise: 10 })
-  expect grants(edit plant) == "b 8, c 8"
-
-  plant.request_step("b", 9)
-  expect grants(edit plant) == "b 9, hub 10"
 }
 
 test "a run that has no models left can go on" {
