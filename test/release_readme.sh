@@ -3,9 +3,7 @@
 # release, and print what README.md shows.
 set -eu
 
-package=$PWD
-scratch=$(mktemp -d)
-trap 'rm -rf "$scratch"' EXIT
+. test/support/project.sh
 
 # Prints the nth block in this language.
 readme_block() {
@@ -15,20 +13,8 @@ readme_block() {
   ' "$package/README.md"
 }
 
-# Reads a program, and compares its release's output with that of the nth example.
-expect_release() (
-  project=$scratch/$1
-  stet new "$project" tool empty < /dev/null > /dev/null
-  cd "$project"
-  cat > src/main.stet
-  stet add "$package" sim/timegrant
-  stet release
-  out/main > "$scratch/printed"
-  readme_block text "$2" | diff - "$scratch/printed"
-)
-
 for n in $(seq "$(grep -c '^```stet$' README.md)"); do
-  readme_block stet "$n" | expect_release "example$n" "$n"
+  readme_block stet "$n" | expect_release "example$n" "$(readme_block text "$n")"
 done
 
 {
@@ -38,4 +24,4 @@ done
     s/message\.payload/message.payload.substance/
   '
   printf '\ndata Flow { substance: Text, liters: F64 }\n'
-} | expect_release record 1
+} | expect_release record "$(readme_block text 1)"
