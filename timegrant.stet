@@ -13,9 +13,9 @@ must be proved
 must terminate
 
 import ./core/inbox { Inbox, are_in_order }
+import ./core/loop_search { Wiring, find_loop }
 import ./core/loops {
-  Wiring, find_loop, find_loop_through, find_loop_without_lookahead, have_no_instant_knot,
-  is_instant_knot,
+  find_loop_through, find_loop_without_lookahead, have_no_instant_knot, is_instant_knot,
 }
 import ./core/model_clock { Id, ModelClock, have_same_times }
 import ./core/progress
