@@ -14,9 +14,7 @@ must terminate
 
 import ./core/inbox { Inbox, are_in_order }
 import ./core/loop_search { Wiring, find_loop }
-import ./core/loops {
-  find_loop_through, find_loop_without_lookahead, have_no_instant_knot, is_instant_knot,
-}
+import ./core/loops { Change, InstantLink, find_loop_after, have_no_instant_knot, is_instant_knot }
 import ./core/model_clock { Id, ModelClock, have_same_times }
 import ./core/progress
 import ./core/refusal
@@ -215,8 +213,8 @@ pub fn Coordinator.connect(edit self, sender: Str, receiver: Str, delay: Delay =
     fail :conflicting_delays(DelayConflict { sender, receiver, first, second: delay })
   }
 
-  if delay == 0 and find_loop_through(@timeline.clocks, from, to) is some(ids) {
-    fail :zero_lookahead_loop(ids.map(id => @names[id]))
+  if delay == 0 {
+    @check_makes_no_loop(:instant_link(InstantLink { from, to }))
   }
 
   promise = link_promise(@timeline.promises[from], delay)
@@ -403,7 +401,7 @@ pub fn Coordinator.request_step(edit self, model: Str, to: Int, lookahead: Looka
   }
 
   id = @requester_id(model, to)
-  @check_lookahead(id, lookahead)
+  if lookahead == 0 { @check_makes_no_loop(:no_lookahead(id)) }
   @timeline.request(id, :awaiting_step, to, lookahead)
 }
 
@@ -434,7 +432,7 @@ pub fn Coordinator.request_next_event(
   }
 
   id = @requester_id(model, until)
-  @check_lookahead(id, lookahead)
+  if lookahead == 0 { @check_makes_no_loop(:no_lookahead(id)) }
   time = min(until, @inboxes[id].earliest_time() else until)
   @timeline.request(id, :awaiting_event, time, lookahead)
 }
@@ -585,11 +583,11 @@ fn Coordinator.requester_id(self, model: Str, time: Int) -> Id fails Refusal {
   id
 }
 
-fn Coordinator.check_lookahead(self, id: Id, lookahead: Lookahead?) fails Refusal {
-  proved require id < @names.size
+fn Coordinator.check_makes_no_loop(self, change: Change) fails Refusal {
+  proved require change.is_among(@names.size)
 
-  if lookahead == 0 and find_loop_without_lookahead(@timeline.clocks, id) is some(ids) {
-    fail :zero_lookahead_loop(ids.map(member => @names[member]))
+  if find_loop_after(@timeline.clocks, change) is some(ids) {
+    fail :zero_lookahead_loop(ids.map(id => @names[id]))
   }
 }
 

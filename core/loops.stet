@@ -4,6 +4,12 @@
 import ./loop_search { Wiring, feeds, find_loop, is_knot }
 import ./model_clock { Id, ModelClock, links_agree }
 
+// The two ways in which models that are already here can come to be in such a loop.
+pub type Change = instant_link(InstantLink) | no_lookahead(Id)
+
+// A link with no delay.
+pub data InstantLink { from: Id, to: Id }
+
 // None of the group has any lookahead, and each has an input in the group with no delay.
 pub spec fn is_instant_knot(clocks: [ModelClock], group: [Id]) -> Bool {
   group.size > 0 and every id in group {
@@ -17,74 +23,59 @@ pub spec fn have_no_instant_knot(clocks: [ModelClock]) -> Bool {
   every group: List<Id> { not is_instant_knot(clocks, group) }
 }
 
-// The same, once the sender is an input of the receiver with no delay.
-pub spec fn is_knot_with_link(clocks: [ModelClock], sender: Id, receiver: Id, group: [Id]) -> Bool {
+// The group would be an instant knot after the change.
+pub spec fn is_knot_after(clocks: [ModelClock], change: Change, group: [Id]) -> Bool {
   group.size > 0 and every id in group {
-    any input in group { feeds_with_link(clocks, sender, receiver, input, id) }
+    any input in group { feeds_after(clocks, change, input, id) }
   }
 }
 
-pub spec fn feeds_with_link(
-  clocks: [ModelClock],
-  sender: Id,
-  receiver: Id,
-  from: Id,
-  to: Id,
-) -> Bool {
+// After the change, `to` would have no lookahead, and have `from` as an input with no delay.
+pub spec fn feeds_after(clocks: [ModelClock], change: Change, from: Id, to: Id) -> Bool {
   to < clocks.size
-    and clocks[to].lookahead == 0
-    and (clocks[to].inputs.get(from) == 0 or (from == sender and to == receiver))
+    and (clocks[to].lookahead == 0 or (change is :no_lookahead(model) and model == to))
+    and (clocks[to].inputs.get(from) == 0
+      or (change is :instant_link(link) and link.from == from and link.to == to))
 }
 
-// The same, once one model has given up its lookahead.
-pub spec fn is_knot_without_lookahead(clocks: [ModelClock], model: Id, group: [Id]) -> Bool {
-  group.size > 0 and every id in group {
-    any input in group { feeds_without_lookahead(clocks, model, input, id) }
+pub spec fn Change.is_among(self, count: Int) -> Bool {
+  match self {
+    :instant_link(link) => link.from < count and link.to < count
+    :no_lookahead(model) => model < count
   }
 }
 
-pub spec fn feeds_without_lookahead(clocks: [ModelClock], model: Id, from: Id, to: Id) -> Bool {
-  to < clocks.size
-    and (to == model or clocks[to].lookahead == 0)
-    and clocks[to].inputs.get(from) == 0
-}
-
-// Finds a loop with a total of zero that a new link with no delay would close.
-pub fn find_loop_through(clocks: [ModelClock], sender: Id, receiver: Id) -> List<Id>? {
-  proved require sender < clocks.size and receiver < clocks.size
+// Finds a loop whose total would be zero after the change.
+pub fn find_loop_after(clocks: [ModelClock], change: Change) -> List<Id>? {
+  proved require change.is_among(clocks.size)
   proved require links_agree(clocks) and have_no_instant_knot(clocks)
   claim if result is some(ids) {
     ids.size > 0
       and (every id in ids { id < clocks.size })
-      and (every i in 1..ids.size {
-        feeds_with_link(clocks, sender, receiver, ids[i - 1], ids[i])
-      })
-      and feeds_with_link(clocks, sender, receiver, ids[ids.size - 1], ids[0])
+      and (every i in 1..ids.size { feeds_after(clocks, change, ids[i - 1], ids[i]) })
+      and feeds_after(clocks, change, ids[ids.size - 1], ids[0])
   } else {
-    every group: List<Id> { not is_knot_with_link(clocks, sender, receiver, group) }
+    every group: List<Id> { not is_knot_after(clocks, change, group) }
   }
 
-  if clocks[sender].lookahead > 0 or clocks[receiver].lookahead > 0 { return none }
-
-  // A new loop can only pass through models that the receiver reaches with no delay.
-  var wiring = wiring_downstream(clocks, receiver)
-  wiring[receiver].push(sender)
+  // A new loop can only pass through models that the changed one reaches with no delay.
+  var wiring = wiring_downstream(clocks, try search_start(clocks, change))
+  if change is :instant_link(link) { wiring[link.to].push(link.from) }
   prove every to, _ in wiring {
     every from, _ in wiring {
-      feeds(wiring, from, to) == feeds_with_link(clocks, sender, receiver, from, to)
+      feeds(wiring, from, to) == feeds_after(clocks, change, from, to)
     }
   }
 
   prove every group: List<Id> {
-    if is_knot_with_link(clocks, sender, receiver, group) { is_knot(wiring, group) }
+    if is_knot_after(clocks, change, group) { is_knot(wiring, group) }
   } by {
-    // Any others would have been a knot already.
+    // Any that it doesn't reach would have been a knot already.
     others = group.filter(id => not wiring.has(id))
     prove every id in others {
       any input in others { clocks[id].inputs.get(input) == 0 }
     } by {
-      if group.first_where(input => feeds_with_link(clocks, sender, receiver, input, id))
-          is some(input) {
+      if group.first_where(input => feeds_after(clocks, change, input, id)) is some(input) {
         prove clocks[id].inputs.get(input) == 0 and clocks[input].listeners.get(id) == 0
       }
     }
@@ -98,47 +89,20 @@ pub fn find_loop_through(clocks: [ModelClock], sender: Id, receiver: Id) -> List
   find_loop(wiring)
 }
 
-// Finds a loop whose total would be zero if this model gave up its lookahead.
-pub fn find_loop_without_lookahead(clocks: [ModelClock], model: Id) -> List<Id>? {
-  proved require model < clocks.size and links_agree(clocks) and have_no_instant_knot(clocks)
-  claim if result is some(ids) {
-    ids.size > 0
-      and (every id in ids { id < clocks.size })
-      and (every i in 1..ids.size { feeds_without_lookahead(clocks, model, ids[i - 1], ids[i]) })
-      and feeds_without_lookahead(clocks, model, ids[ids.size - 1], ids[0])
-  } else {
-    every group: List<Id> { not is_knot_without_lookahead(clocks, model, group) }
-  }
+// A model that every new loop would pass through. It's none if the change can't make one, so that
+// a model that gives 0 with every request, say, doesn't pay for a search each time.
+fn search_start(clocks: [ModelClock], change: Change) -> Id? {
+  proved require change.is_among(clocks.size)
 
-  // A model that gives 0 with every request shouldn't pay for a search each time.
-  if clocks[model].lookahead == 0 { return none }
-
-  wiring = wiring_downstream(clocks, model)
-  prove every to, _ in wiring {
-    every from, _ in wiring {
-      feeds(wiring, from, to) == feeds_without_lookahead(clocks, model, from, to)
+  match change {
+    :instant_link(InstantLink { from, to }) => if clocks[from].lookahead == 0
+        and clocks[to].lookahead == 0 {
+      to
+    } else {
+      none
     }
+    :no_lookahead(model) => if clocks[model].lookahead > 0 { model } else { none }
   }
-
-  prove every group: List<Id> {
-    if is_knot_without_lookahead(clocks, model, group) { is_knot(wiring, group) }
-  } by {
-    // Any that the model doesn't reach would have been a knot already.
-    others = group.filter(id => not wiring.has(id))
-    prove every id in others {
-      any input in others { clocks[id].inputs.get(input) == 0 }
-    } by {
-      if group.first_where(input => feeds_without_lookahead(clocks, model, input, id))
-          is some(input) {
-        prove clocks[id].inputs.get(input) == 0 and clocks[input].listeners.get(id) == 0
-      }
-    }
-
-    // So there are no others.
-    prove not is_instant_knot(clocks, others)
-  }
-
-  find_loop(wiring)
 }
 
 fn wiring_downstream(clocks: [ModelClock], start: Id) -> Wiring {
@@ -162,7 +126,7 @@ fn wiring_downstream(clocks: [ModelClock], start: Id) -> Wiring {
       wiring.has(other) == (reached.has(other) and not _rest.has(other))
     }
 
-    wiring[id] = instant_inputs(clocks[id], reached)
+    wiring[id] = instant_senders(clocks[id], reached)
   }
 
   wiring
@@ -171,7 +135,7 @@ fn wiring_downstream(clocks: [ModelClock], start: Id) -> Wiring {
 // A model's inputs with no delay, in its own order, though any outside the group may be left out.
 // It goes through whichever is smaller, so that a short search doesn't pay for all of a hub's
 // inputs.
-fn instant_inputs(clock: ModelClock, group: Set<Id>) -> List<Id> {
+fn instant_senders(clock: ModelClock, group: Set<Id>) -> List<Id> {
   claim every id in group { result.has(id) == (clock.inputs.get(id) == 0) }
 
   inputs = clock.inputs
@@ -179,6 +143,7 @@ fn instant_inputs(clock: ModelClock, group: Set<Id>) -> List<Id> {
     return inputs.filter_map((input, delay) => if delay == 0 { input } else { none })
   }
 
+  // The order decides which of several loops is named, so it has to be the same as above.
   positions = group.filter_map(id => if inputs.get(id) == 0 { inputs.position(id) } else { none })
   positions.sorted().map(at => inputs.key_at(at))
 }
