@@ -4,10 +4,13 @@
 //
 // A model takes a grant, sends its messages, and asks for its next time. The Coordinator never runs
 // a model and never blocks, so any number of models can be working on their grants at once.
+//
+// This file has the calls and their claims. The terms that those use are in claims/.
 
 pub module
 
 part core/admission
+part claims/terms, claims/admission_terms, claims/laws
 
 must be proved
 must terminate
@@ -589,259 +592,4 @@ fn Coordinator.check_makes_no_loop(self, change: Change) fails Refusal {
   if find_loop_after(@timeline.clocks, change) is some(ids) {
     fail :zero_lookahead_loop(ids.map(id => @names[id]))
   }
-}
-
-// The claims above are written in these terms.
-
-spec fn Coordinator.clock_of(self, model: Str) -> ModelClock { @timeline.clocks[@ids[model]] }
-
-spec fn Coordinator.mail_for(self, model: Str) -> [Message<T>] { @inboxes[@ids[model]].messages() }
-
-spec fn Coordinator.is_live(self, model: Str) -> Bool {
-  @ids.has(model) and @clock_of(model).phase is not :retired
-}
-
-// If the model is unknown or has retired, that's the reason given.
-spec fn Coordinator.blames_bad_name(self, reason: Refusal, model: Str) -> Bool {
-  if not @ids.has(model) { return reason is :unknown_model(name) and name == model }
-  @is_live(model) or (reason is :retired(name) and name == model)
-}
-
-spec fn Coordinator.blames_names_first(self, reason: Refusal, sender: Str, receiver: Str) -> Bool {
-  @blames_bad_name(reason, if @is_live(sender) { receiver } else { sender })
-}
-
-spec fn Coordinator.has_link(self, from: Id, to: Id) -> Bool {
-  @timeline.clocks[to].inputs.has(from)
-}
-
-// It's none if there's no such link.
-spec fn Coordinator.delay_of(self, from: Id, to: Id) -> Delay? {
-  @timeline.clocks[to].inputs.get(from)
-}
-
-spec fn Coordinator.has_declared_inputs(self, model: Model) -> Bool {
-  (every name: Text {
-    if model.has_input(name) { @ids.has(name) }
-  })
-    and every from, name in @names {
-      every delay: Delay {
-        (@delay_of(from, @ids[model.name]) == delay) == model.declares(name, delay)
-      }
-    }
-}
-
-spec fn Model.has_input(self, name: Str) -> Bool {
-  @inputs.has(name) or any input in @delayed_inputs { input.name == name }
-}
-
-spec fn Model.declares(self, name: Str, delay: Delay) -> Bool {
-  (delay == 0 and @inputs.has(name))
-    or any input in @delayed_inputs { input.name == name and input.delay == delay }
-}
-
-// No model declares an input with two different delays.
-spec fn delays_agree(models: [Model]) -> Bool {
-  every model in models { model.has_one_delay_each() }
-}
-
-spec fn Model.has_one_delay_each(self) -> Bool {
-  every input in @delayed_inputs {
-    (input.delay == 0 or not @inputs.has(input.name))
-      and every other in @delayed_inputs { other.name != input.name or other.delay == input.delay }
-  }
-}
-
-spec fn Coordinator.keeps_inputs(self, before: Coordinator<T>) -> Bool {
-  @timeline.clocks.size >= before.timeline.clocks.size
-    and every id, clock in before.timeline.clocks {
-      identical(@timeline.clocks[id].inputs, clock.inputs)
-    }
-}
-
-// Each model is still running at the same time, waiting for the same grant, or retired.
-spec fn Coordinator.keeps_times(self, before: Coordinator<T>) -> Bool {
-  @timeline.clocks.size >= before.timeline.clocks.size
-    and every id, clock in before.timeline.clocks { @timeline.clocks[id].has_same_times(clock) }
-}
-
-spec fn Coordinator.keeps_other_times(self, before: Coordinator<T>, model: Str) -> Bool {
-  every id, clock in before.timeline.clocks {
-    id == @ids[model] or @timeline.clocks[id].has_same_times(clock)
-  }
-}
-
-spec fn Coordinator.keeps_other_mail(self, before: Coordinator<T>, model: Str) -> Bool {
-  every id, held in before.inboxes { id == @ids[model] or identical(@inboxes[id], held) }
-}
-
-spec fn Coordinator.are_names_free(self, models: [Model]) -> Bool {
-  have_distinct_names(models) and every model in models { not @ids.has(model.name) }
-}
-
-spec fn Coordinator.are_inputs_known(self, models: [Model]) -> Bool {
-  every model in models {
-    every name: Text {
-      if model.has_input(name) { has_name(models, name) or @is_live(name) }
-    }
-  }
-}
-
-spec fn are_self_contained(models: [Model]) -> Bool {
-  every model in models {
-    every name: Text {
-      if model.has_input(name) { has_name(models, name) }
-    }
-  }
-}
-
-spec fn has_name(models: [Model], name: Str) -> Bool {
-  any model in models { model.name == name }
-}
-
-spec fn have_distinct_names(models: [Model]) -> Bool {
-  every i, model in models {
-    every j in 0..i { models[j].name != model.name }
-  }
-}
-
-// Each of the named models has no lookahead, and has declared the one before it as an input with no
-// delay.
-spec fn is_declared_loop(models: [Model], names: [Text]) -> Bool {
-  names.size > 0 and every i, name in names {
-    any model in models {
-      model.name == name and model.lookahead == 0 and model.declares(name_before(names, i), 0)
-    }
-  }
-}
-
-// In a loop, the last comes before the first.
-spec fn name_before(names: [Text], at: Int) -> Text {
-  names[if at == 0 { names.size - 1 } else { at - 1 }]
-}
-
-spec fn Coordinator.is_newcomer(self, model: Model) -> Bool {
-  @ids.has(model.name)
-    and is_fresh(@clock_of(model.name), model)
-    and @mail_for(model.name).size == 0
-}
-
-spec fn is_fresh(clock: ModelClock, model: Model) -> Bool {
-  clock.lookahead == model.lookahead
-    and clock.promise_floor == 0
-    and clock.time == model.start
-    and clock.phase is :awaiting_step
-    and clock.granted is none
-}
-
-spec fn Coordinator.may_send(self, sender: Str, receiver: Str, time: Int) -> Bool {
-  if not @ids.has(sender) or not @ids.has(receiver) { return false }
-  (from, to) = (@clock_of(sender), @clock_of(receiver))
-  from.phase is :running
-    and to.phase is not :retired
-    and to.inputs.get(@ids[sender]) is some(delay)
-    and from.granted is some(granted)
-    and granted + from.lookahead + delay <= time <= max_time
-    and from.promise_floor + delay <= time
-}
-
-spec fn Coordinator.may_connect(self, sender: Str, receiver: Str, delay: Delay) -> Bool {
-  @is_live(sender)
-    and @is_live(receiver)
-    and (if @delay_of(@ids[sender], @ids[receiver]) is some(existing) { existing == delay })
-    and @is_enough_for(receiver, @timeline.promises[@ids[sender]] + delay)
-}
-
-// A message for the time of this promise would be after the model's last grant, and couldn't wake
-// it soon enough to break its own promise.
-spec fn Coordinator.is_enough_for(self, model: Str, promise: Int) -> Bool {
-  clock = @clock_of(model)
-  promise >= 0
-    and clock.is_ahead(promise)
-    and (clock.phase is not :awaiting_event
-      or max(promise + clock.lookahead, clock.promise_floor) >= @timeline.promises[@ids[model]])
-}
-
-// Each of the named models has no lookahead, and has the one before it as an input with no delay,
-// or would have once the sender fed the receiver.
-spec fn Coordinator.is_loop_with_link(self, sender: Str, receiver: Str, names: [Text]) -> Bool {
-  names.size > 0
-    and (every name in names { @ids.has(name) and @clock_of(name).lookahead == 0 })
-    and every i, name in names {
-      input = name_before(names, i)
-      @delay_of(@ids[input], @ids[name]) == 0 or (input == sender and name == receiver)
-    }
-}
-
-// Each of the named models has the one before it as an input with no delay, and none but this one
-// has any lookahead.
-spec fn Coordinator.is_loop_without_lookahead(self, model: Str, names: [Text]) -> Bool {
-  names.size > 0
-    and (every name in names {
-      @ids.has(name) and (name == model or @clock_of(name).lookahead == 0)
-    })
-    and every i, name in names { @delay_of(@ids[name_before(names, i)], @ids[name]) == 0 }
-}
-
-// The model has the lookahead that it gave, if any. A shorter one holds it to what it had promised.
-spec fn Coordinator.takes_lookahead(
-  self,
-  before: Coordinator<T>,
-  model: Str,
-  lookahead: Lookahead?,
-) -> Bool {
-  (was, now) = (before.clock_of(model), @clock_of(model))
-  promised = before.timeline.promises[@ids[model]]
-  now.lookahead == (lookahead else was.lookahead)
-    and now.promise_floor
-      == if now.lookahead < was.lookahead { promised } else { was.promise_floor }
-}
-
-// Whether a model that awaits an event is due by this time, or a link could bring one by then.
-spec fn Coordinator.could_wake_by(self, model: Str, time: Int) -> Bool {
-  clock = @clock_of(model)
-  clock.time <= time
-    or any input, delay in clock.inputs { @timeline.promises[input] + delay <= time }
-}
-
-spec fn Coordinator.may_request(self, model: Str, time: Int) -> Bool {
-  @ids.has(model)
-    and @clock_of(model).phase is :running
-    and @clock_of(model).granted is some(granted)
-    and granted <= time <= max_time
-}
-
-// However a Coordinator was set up or changed, each loop in it has some lookahead or some delay.
-pub proof fn every_loop_has_lookahead(coordinator: Coordinator<Int>, names: List<Text>) {
-  require names.size > 0, every name in names { coordinator.ids.has(name) }
-  require every i, name in names {
-    coordinator.has_link(coordinator.ids[name_before(names, i)], coordinator.ids[name])
-  }
-
-  claim any i, name in names {
-    coordinator.clock_of(name).lookahead > 0
-      or coordinator.clock_of(name).inputs[coordinator.ids[name_before(names, i)]] > 0
-  }
-
-  prove not is_instant_knot(coordinator.timeline.clocks, names.map(name => coordinator.ids[name]))
-}
-
-// No models wait for each other in a circle, so following the blame leads to one that can act.
-pub proof fn waits_form_no_loop(coordinator: Coordinator<Int>, names: List<Text>) {
-  require names.size > 0, every name in names { coordinator.ids.has(name) }
-  claim not every i, name in names {
-    coordinator.status(name) is :waiting(wait) and wait.neighbor == name_before(names, i)
-  }
-
-  (clocks, promises) = (coordinator.timeline.clocks, coordinator.timeline.promises)
-  group = names.map(name => coordinator.ids[name])
-
-  // The input that has promised least is at least a lookahead behind the model that waits for it.
-  prove every i, name in names {
-    if coordinator.status(name) is :waiting(wait) {
-      progress.is_behind(clocks, promises, coordinator.ids[wait.neighbor], group[i])
-    }
-  }
-
-  progress.is_no_deadlock(clocks, promises, group)
 }

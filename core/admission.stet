@@ -260,28 +260,3 @@ fn Model.instant_inputs(self) -> List<Text> {
 
   @inputs + @delayed_inputs.filter(input => input.delay == 0).map(input => input.name)
 }
-
-// These four number the newcomers from `first`.
-spec fn is_instant_newcomer(models: [Model], first: Int, id: Int) -> Bool {
-  first <= id < first + models.size and models[id - first].lookahead == 0
-}
-
-spec fn declares_input(models: [Model], first: Int, from: Int, to: Int) -> Bool {
-  first <= from < first + models.size
-    and first <= to < first + models.size
-    and models[to - first].declares(models[from - first].name, 0)
-}
-
-// The clock has the newcomer's lookahead, and no instant link from another that it didn't declare.
-spec fn is_as_declared(clock: ModelClock, models: [Model], first: Int, to: Int) -> Bool {
-  clock.lookahead == models[to - first].lookahead and every from in first..first + models.size {
-    if clock.inputs.get(from) == 0 { declares_input(models, first, from, to) }
-  }
-}
-
-spec fn is_declared_knot(models: [Model], first: Int, group: [Id]) -> Bool {
-  group.size > 0 and every id in group {
-    is_instant_newcomer(models, first, id)
-      and any input in group { declares_input(models, first, input, id) }
-  }
-}
