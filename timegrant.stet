@@ -9,7 +9,7 @@
 
 pub module
 
-part core/admission
+part core/admission, core/checks
 part claims/terms, claims/admission_terms, claims/laws
 
 must be proved
@@ -373,7 +373,7 @@ pub fn Coordinator.send(edit self, sender: Str, receiver: Str, time: Int, take p
 
   from = @live_id(sender)
   to = @live_id(receiver)
-  @check_running(from)
+  @check_not_waiting(from)
   delay = @timeline.clocks[to].inputs.get(from) else fail :not_an_input(Link { sender, receiver })
   earliest = link_promise(@timeline.clocks[from].own_promise(), delay)
   if time < earliest {
@@ -403,8 +403,8 @@ pub fn Coordinator.request_step(edit self, model: Str, to: Int, lookahead: Looka
     @clock_of(model).phase is :awaiting_step and @clock_of(model).time == to
   }
 
-  id = @requester_id(model, to)
-  if lookahead == 0 { @check_makes_no_loop(:no_lookahead(id)) }
+  id = @live_id(model)
+  @check_request(id, to, lookahead)
   @timeline.request(id, :awaiting_step, to, lookahead)
 }
 
@@ -434,8 +434,8 @@ pub fn Coordinator.request_next_event(
       and (due == until or any message in @mail_for(model) { due == message.time })
   }
 
-  id = @requester_id(model, until)
-  if lookahead == 0 { @check_makes_no_loop(:no_lookahead(id)) }
+  id = @live_id(model)
+  @check_request(id, until, lookahead)
   time = min(until, @inboxes[id].earliest_time() else until)
   @timeline.request(id, :awaiting_event, time, lookahead)
 }
@@ -555,41 +555,4 @@ pub fn Coordinator.delay(self, sender: Str, receiver: Str) -> Delay fails Refusa
   from = @live_id(sender)
   to = @live_id(receiver)
   @timeline.clocks[to].inputs.get(from) else fail :not_an_input(Link { sender, receiver })
-}
-
-fn Coordinator.id_of(self, model: Str) -> Id fails Refusal {
-  @ids.get(model) else fail :unknown_model(model)
-}
-
-fn Coordinator.live_id(self, model: Str) -> Id fails Refusal {
-  id = @id_of(model)
-  if @timeline.clocks[id].phase is :retired { fail :retired(model) }
-  id
-}
-
-// A request raises the model's promise, so it can't send or ask again until it has its grant.
-fn Coordinator.check_running(self, id: Id) fails Refusal {
-  proved require id < @names.size
-
-  if @timeline.clocks[id].is_waiting() { fail :still_waiting(@names[id]) }
-}
-
-fn Coordinator.requester_id(self, model: Str, time: Int) -> Id fails Refusal {
-  id = @live_id(model)
-  @check_running(id)
-  granted = @timeline.clocks[id].time
-  if time < granted {
-    fail :cannot_rewind(BackwardRequest { model, time, granted })
-  }
-
-  if time > max_time { fail :past_max_time(time) }
-  id
-}
-
-fn Coordinator.check_makes_no_loop(self, change: Change) fails Refusal {
-  proved require change.is_among(@names.size)
-
-  if find_loop_after(@timeline.clocks, change) is some(ids) {
-    fail :zero_lookahead_loop(ids.map(id => @names[id]))
-  }
 }
