@@ -1,28 +1,21 @@
 // Keeps every model's clock and promise, and decides who may advance. It knows nothing of names or
 // payloads, and leaves it to the Coordinator to refuse a bad call.
 
-import sorted { SortedMap }
-import ./exchange { are_justified, are_tight, exchange_promises, is_tight }
-import ./model_clock { Blocker, Id, ModelClock, Phase, have_same_times }
+import ./exchange { are_justified, are_tight, exchange_promises }
+import ./model_clock { Id, ModelClock, Phase, have_same_times }
+import ./readiness { Readiness }
 import ./ticks { Delay, Lookahead, Time, link_promise }
-
-// It's used as a set. A SortedSet would do the same, but nothing can be proved about one.
-type ReadyQueue = SortedMap<(Time, Id), ()>
 
 pub type Timeline {
   pub readonly clocks: List<ModelClock>,
   // For each model, the earliest time that a message which it has yet to send can have.
   pub readonly promises: List<Int>,
-  // The grants that are safe to make, earliest first.
-  ready: ReadyQueue,
-  // For each model that has to wait, one input that's in its way. No other input's promise can free
-  // it, so it's only looked at again when that one's rises.
-  blockers: List<Blocker?>,
+  readiness: Readiness,
 }
   claim are_justified(@clocks, @promises) and are_tight(@clocks, @promises)
   // Every grant that's safe is in the queue, and every other that's awaited has a blocker.
-  claim is_queue_for(@clocks, @ready) and @blockers.size == @clocks.size
-  claim every id in 0..@clocks.size { is_tracked(@clocks, @promises, @ready, @blockers, id) }
+  claim @readiness.covers(@clocks)
+  claim every id in 0..@clocks.size { @readiness.is_current(@clocks, @promises, id) }
   // Every link has promised a time after its receiver's last grant.
   claim every clock in @clocks {
     every input, delay in clock.inputs { clock.is_ahead(@promises[input] + delay) }
@@ -38,14 +31,13 @@ pub type Timeline {
   }
 
 pub fn Timeline.new() -> Timeline {
-  Timeline { clocks: [], promises: [], ready: SortedMap.new(), blockers: [] }
+  Timeline { clocks: [], promises: [], readiness: Readiness.new() }
 }
 
 // Adds a model that has no links, and is waiting to be granted its start.
 pub fn Timeline.add(edit self, lookahead: Lookahead, start: Time) {
   clock = ModelClock { lookahead, phase: :awaiting_step, time: start }
-  _ = @ready.put((start, @clocks.size), ())
-  @blockers.push(none)
+  @readiness.add(start)
   @promises.push(clock.own_promise())
   @clocks.push(clock)
 }
@@ -58,8 +50,9 @@ pub fn Timeline.link(edit self, sender: Id, receiver: Id, delay: Delay) {
   prove @clocks[receiver].is_ahead(@promises[sender] + delay)
   @clocks[receiver].inputs[sender] = delay
   @clocks[sender].listeners[receiver] = delay
-  if @blockers[receiver] is none and not @clocks[receiver].is_cleared_by(@promises[sender], delay) {
-    @blockers[receiver] = Blocker { input: sender }
+  if not @readiness.is_blocked(receiver)
+      and not @clocks[receiver].is_cleared_by(@promises[sender], delay) {
+    @readiness.block(receiver, input: sender)
   }
 }
 
@@ -89,7 +82,8 @@ pub fn Timeline.retire(edit self, id: Id) {
   }
 
   @clocks[id].phase = :retired
-  announce(@clocks, edit @promises, edit @ready, edit @blockers, id)
+  raised = exchange_promises(@clocks, edit @promises, id)
+  @readiness.update(@clocks, @promises, id, raised)
   @unlink_inputs(id)
   @unlink_listeners(id)
 
@@ -163,7 +157,8 @@ pub fn Timeline.request(edit self, id: Id, phase: Phase, time: Time, lookahead: 
 
   @clocks[id].phase = phase
   @clocks[id].time = time
-  announce(@clocks, edit @promises, edit @ready, edit @blockers, id)
+  raised = exchange_promises(@clocks, edit @promises, id)
+  @readiness.update(@clocks, @promises, id, raised)
 }
 
 // Notes that a message has been sent, which may be its receiver's next event.
@@ -176,7 +171,7 @@ pub fn Timeline.note_message(edit self, sender: Id, receiver: Id, time: Time) {
     clock.time = time
 
     // The last blocker may have promised past this earlier time.
-    @blockers[receiver] = Blocker { input: sender }
+    @readiness.block(receiver, input: sender)
   }
 }
 
@@ -201,14 +196,13 @@ pub fn Timeline.grant_next(edit self) -> Id? {
     }
   }
 
-  while @ready.pop_first() is some(first) {
-    invariant identical(@clocks, old @clocks) and is_queue_for(@clocks, @ready)
-    invariant every id in 0..@clocks.size { is_tracked(@clocks, @promises, @ready, @blockers, id) }
-    decreases @ready.entries().size
+  while @readiness.pop_earliest() is some((time, id)) {
+    invariant identical(@clocks, old @clocks) and @readiness.covers(@clocks)
+    invariant every id in 0..@clocks.size { @readiness.is_current(@clocks, @promises, id) }
+    decreases @readiness.queue_size()
 
     // The model may have retired or gained an input since it was queued.
-    (time, id) = first.key
-    if @clocks[id].time == time and @clocks[id].is_waiting() and @blockers[id] is none {
+    if @clocks[id].time == time and @clocks[id].is_waiting() and not @readiness.is_blocked(id) {
       @clocks[id].phase = :running
       @clocks[id].granted = time
       return id
@@ -253,97 +247,4 @@ pub fn Timeline.slowest_link(self, id: Id) -> (Int, Id)? {
   }
 
   slowest
-}
-
-// Raises a model's promise as far as its clock now allows, and queues the grants that this frees.
-fn announce(
-  clocks: [ModelClock],
-  edit promises: List<Int>,
-  edit ready: ReadyQueue,
-  edit blockers: List<Blocker?>,
-  moved: Id,
-) {
-  proved require are_justified(clocks, promises)
-  proved require every id in 0..clocks.size { id == moved or is_tight(clocks, promises, id) }
-  proved require moved < clocks.size and is_queue_for(clocks, ready)
-  proved require blockers.size == clocks.size and every id in 0..clocks.size {
-    id == moved or is_tracked(clocks, promises, ready, blockers, id)
-  }
-
-  claim is_queue_for(clocks, ready) and blockers.size == clocks.size
-  claim every id in 0..clocks.size { is_tracked(clocks, promises, ready, blockers, id) }
-  claim are_justified(clocks, promises) and are_tight(clocks, promises)
-  claim every id in 0..clocks.size { promises[id] >= (old promises)[id] }
-
-  raised = exchange_promises(clocks, edit promises, moved)
-  candidates = listeners_passed(clocks, promises, blockers, raised)
-  for at, candidate in candidates {
-    invariant is_queue_for(clocks, ready) and blockers.size == clocks.size
-    invariant every id in 0..clocks.size {
-      id == moved or candidates[at..].has(id) or is_tracked(clocks, promises, ready, blockers, id)
-    }
-
-    track(clocks, promises, edit ready, edit blockers, candidate)
-  }
-
-  track(clocks, promises, edit ready, edit blockers, moved)
-}
-
-// The listeners whose blocker is one of these senders, and has now promised past their own times.
-fn listeners_passed(
-  clocks: [ModelClock],
-  promises: [Int],
-  blockers: [Blocker?],
-  senders: [Id],
-) -> List<Id> {
-  proved require are_justified(clocks, promises) and blockers.size == clocks.size
-  proved require every id in senders { id < clocks.size }
-  claim every id in result { id < clocks.size }
-  claim every sender in senders {
-    every id, delay in clocks[sender].listeners {
-      blockers[id]?.input != sender or promises[sender] + delay <= clocks[id].time or result.has(id)
-    }
-  }
-
-  var passed = List<Id>()
-  for sender in senders {
-    for listener, delay in clocks[sender].listeners {
-      if blockers[listener]?.input == sender
-          and clocks[listener].is_cleared_by(promises[sender], delay) {
-        passed.push(listener)
-      }
-    }
-  }
-
-  passed
-}
-
-// Finds a waiting model's next blocker, or queues its grant if there's none.
-fn track(
-  clocks: [ModelClock],
-  promises: [Int],
-  edit ready: ReadyQueue,
-  edit blockers: List<Blocker?>,
-  id: Id,
-) {
-  proved require are_justified(clocks, promises) and id < clocks.size and id < blockers.size
-
-  blockers[id] = clocks[id].find_blocker(promises, blockers[id])
-  if blockers[id] is none and clocks[id].is_waiting() { _ = ready.put((clocks[id].time, id), ()) }
-}
-
-spec fn is_queue_for(clocks: [ModelClock], ready: ReadyQueue) -> Bool {
-  ready.is_valid() and every entry in ready.entries() { entry.key.1 < clocks.size }
-}
-
-spec fn is_tracked(
-  clocks: [ModelClock],
-  promises: [Int],
-  ready: ReadyQueue,
-  blockers: [Blocker?],
-  id: Id,
-) -> Bool {
-  if not clocks[id].is_waiting() { return true }
-  if blockers[id] is some(blocker) { return clocks[id].is_blocked_by(blocker.input, promises) }
-  clocks[id].can_advance(promises) and ready.has((clocks[id].time, id))
 }
