@@ -476,7 +476,7 @@ pub fn Coordinator.status(self, model: Str) -> Status fails Refusal {
     :running => :running(time)
     :retired => :retired
     :awaiting_step | :awaiting_event => {
-      if @timeline.clocks[id].is_ready(@timeline.promises) { return :ready(time) }
+      if @timeline.is_ready(id) { return :ready(time) }
       (promise, slowest) = @timeline.slowest_link(id) else never  // With none, it would be ready.
       :waiting(Wait { time, neighbor: @names[slowest], promise })
     }

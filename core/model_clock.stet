@@ -33,14 +33,6 @@ pub data Blocker {
 
 pub fn ModelClock.is_waiting(self) -> Bool { @phase is :awaiting_step | :awaiting_event }
 
-// Whether it's waiting for a time that all the links into it have promised to stay clear of.
-pub fn ModelClock.is_ready(self, promises: [Int]) -> Bool {
-  proved require every input, _ in @inputs { input < promises.size }
-  claim result == @can_advance(promises)
-
-  @is_waiting() and @inputs.all((input, delay) => @is_cleared_by(promises[input], delay))
-}
-
 // The search goes on from the last blocker, since the inputs before that one were clear. So a whole
 // wait takes about two passes over them, in whatever order they move on.
 pub fn ModelClock.find_blocker(self, promises: [Int], last: Blocker?) -> Blocker? {

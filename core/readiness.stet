@@ -41,6 +41,12 @@ pub fn Readiness.add(edit self, start: Time) {
   @blockers.push(none)
 }
 
+pub fn Readiness.is_ready(self, clocks: [ModelClock], id: Id) -> Bool {
+  proved require id < clocks.size and id < @blockers.size
+
+  clocks[id].is_waiting() and not @is_blocked(id)
+}
+
 pub fn Readiness.is_blocked(self, id: Id) -> Bool {
   proved require id < @blockers.size
 
@@ -120,5 +126,5 @@ fn Readiness.block_or_queue(edit self, clocks: [ModelClock], promises: [Int], id
   proved require are_justified(clocks, promises) and id < clocks.size and id < @blockers.size
 
   @blockers[id] = clocks[id].find_blocker(promises, @blockers[id])
-  if @blockers[id] is none and clocks[id].is_waiting() { _ = @queue.put((clocks[id].time, id), ()) }
+  if @is_ready(clocks, id) { _ = @queue.put((clocks[id].time, id), ()) }
 }

@@ -175,6 +175,14 @@ pub fn Timeline.note_message(edit self, sender: Id, receiver: Id, time: Time) {
   }
 }
 
+// Whether it's waiting for a time that all the links into it have promised to stay clear of.
+pub fn Timeline.is_ready(self, id: Id) -> Bool {
+  proved require id < @clocks.size
+  claim result == @clocks[id].can_advance(@promises)
+
+  @readiness.is_ready(@clocks, id)
+}
+
 // Makes the earliest grant that's safe, and returns who got it.
 pub fn Timeline.grant_next(edit self) -> Id? {
   claim identical(@promises, old @promises)
@@ -202,7 +210,7 @@ pub fn Timeline.grant_next(edit self) -> Id? {
     decreases @readiness.queue_size()
 
     // The model may have retired or gained an input since it was queued.
-    if @clocks[id].time == time and @clocks[id].is_waiting() and not @readiness.is_blocked(id) {
+    if @clocks[id].time == time and @readiness.is_ready(@clocks, id) {
       @clocks[id].phase = :running
       @clocks[id].granted = time
       return id

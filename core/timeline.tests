@@ -19,7 +19,7 @@ test "a step is granted only once the input has promised a later time" {
   expect timeline.slowest_link(tank) == (5, pump)
 
   timeline.request(pump, :awaiting_step, 1)
-  expect timeline.clocks[tank].is_ready(timeline.promises)
+  expect timeline.is_ready(tank)
 }
 
 test "asking for a step promises its end, and the earliest grant goes first" {
@@ -58,7 +58,7 @@ test "a longer lookahead frees a listener before its own grant is made" {
   timeline.request(tank, :awaiting_step, 50)
   timeline.request(pump, :awaiting_step, 10, lookahead: 100)
   expect timeline.promises == [110, 51]
-  expect timeline.clocks[tank].is_ready(timeline.promises)
+  expect timeline.is_ready(tank)
 }
 
 test "a shorter lookahead counts only once it reaches past what was promised" {
