@@ -33,6 +33,22 @@ pub data Blocker {
 
 pub fn ModelClock.is_waiting(self) -> Bool { @phase is :awaiting_step | :awaiting_event }
 
+// The sender and receiver of each link into or out of this model, whose id is given.
+pub fn ModelClock.links(self, id: Id) -> List<(Id, Id)> {
+  claim every link in result {
+    (link.1 == id and @inputs.has(link.0)) or (link.0 == id and @listeners.has(link.1))
+  }
+
+  claim every input, _ in @inputs { result.has((input, id)) }
+  claim every listener, _ in @listeners { result.has((id, listener)) }
+
+  var links = List<(Id, Id)>()
+  links.reserve(@inputs.size + @listeners.size)
+  for input, _ in @inputs { links.push((input, id)) }
+  for listener, _ in @listeners { links.push((id, listener)) }
+  links
+}
+
 // The search goes on from the last blocker, since the inputs before that one were clear. So a whole
 // wait takes about two passes over them, in whatever order they move on.
 pub fn ModelClock.find_blocker(self, promises: [Int], last: Blocker?) -> Blocker? {

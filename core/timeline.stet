@@ -84,57 +84,34 @@ pub fn Timeline.retire(edit self, id: Id) {
   @clocks[id].phase = :retired
   raised = exchange_promises(@clocks, edit @promises, id)
   @readiness.update(@clocks, @promises, id, raised)
-  @unlink_inputs(id)
-  @unlink_listeners(id)
+  @unlink_all(id)
 
   // The clock is kept for the rest of the run, and an emptied Map still holds its memory.
   @clocks[id].inputs.shrink_to_fit()
   @clocks[id].listeners.shrink_to_fit()
 }
 
-fn Timeline.unlink_inputs(edit self, id: Id) {
+fn Timeline.unlink_all(edit self, id: Id) {
   proved require id < @clocks.size and @clocks[id].phase is :retired
   claim have_same_times(@clocks, old @clocks) and identical(@promises, old @promises)
   claim every to, clock in old @clocks {
     every from: Id {
-      @clocks[to].inputs.get(from) == if to == id { none } else { clock.inputs.get(from) }
+      @clocks[to].inputs.get(from)
+        == if from == id or to == id { none } else { clock.inputs.get(from) }
     }
   }
 
-  inputs = @clocks[id].inputs.keys()
-  for at, input in inputs {
+  links = @clocks[id].links(id)
+  for at, (sender, receiver) in links {
     invariant have_same_times(@clocks, old @clocks)
     invariant every to, clock in old @clocks {
       every from: Id {
         @clocks[to].inputs.get(from)
-          == if to == id and inputs[..at].has(from) { none } else { clock.inputs.get(from) }
+          == if links[..at].has((from, to)) { none } else { clock.inputs.get(from) }
       }
     }
 
-    @unlink(input, id)
-  }
-}
-
-fn Timeline.unlink_listeners(edit self, id: Id) {
-  proved require id < @clocks.size and @clocks[id].phase is :retired
-  claim have_same_times(@clocks, old @clocks) and identical(@promises, old @promises)
-  claim every to, clock in old @clocks {
-    every from: Id {
-      @clocks[to].inputs.get(from) == if from == id { none } else { clock.inputs.get(from) }
-    }
-  }
-
-  listeners = @clocks[id].listeners.keys()
-  for at, listener in listeners {
-    invariant have_same_times(@clocks, old @clocks)
-    invariant every to, clock in old @clocks {
-      every from: Id {
-        @clocks[to].inputs.get(from)
-          == if from == id and listeners[..at].has(to) { none } else { clock.inputs.get(from) }
-      }
-    }
-
-    @unlink(id, listener)
+    @unlink(sender, receiver)
   }
 }
 
