@@ -59,9 +59,34 @@ pub fn Readiness.block(edit self, id: Id, input: Id) {
   @blockers[id] = Blocker { input }
 }
 
-pub fn Readiness.pop_earliest(edit self) -> (Time, Id)? { @queue.pop_first()?.key }
+// Takes the earliest ready model out of the queue. The caller has to make its grant.
+pub fn Readiness.take_earliest(
+  edit self,
+  clocks: [ModelClock],
+  promises: ProofOnly<List<Int>>,
+) -> Id? {
+  proved require are_justified(clocks, promises) and @covers(clocks)
+  proved require every id in 0..clocks.size { @is_current(clocks, promises, id) }
+  claim @covers(clocks)
+  claim every id in 0..clocks.size { result == id or @is_current(clocks, promises, id) }
+  claim if result is some(id) { id < clocks.size and clocks[id].can_advance(promises) }
+  claim every other, clock in clocks {
+    if clock.can_advance(promises) {
+      result is some(id) and (clocks[id].time, id) <= (clock.time, other)
+    }
+  }
 
-pub spec fn Readiness.queue_size(self) -> Int { @queue.entries().size }
+  while @queue.pop_first() is some(first) {
+    invariant @covers(clocks)
+    invariant every id in 0..clocks.size { @is_current(clocks, promises, id) }
+
+    // The model may have retired or gained an input since it was queued.
+    (time, id) = first.key
+    if clocks[id].time == time and @is_ready(clocks, id) { return id }
+  }
+
+  none
+}
 
 // Catches up after one model's clock has moved, and some promises have been raised.
 pub fn Readiness.update(edit self, clocks: [ModelClock], promises: [Int], moved: Id, raised: [Id]) {

@@ -181,20 +181,10 @@ pub fn Timeline.grant_next(edit self) -> Id? {
     }
   }
 
-  while @readiness.pop_earliest() is some((time, id)) {
-    invariant identical(@clocks, old @clocks) and @readiness.covers(@clocks)
-    invariant every id in 0..@clocks.size { @readiness.is_current(@clocks, @promises, id) }
-    decreases @readiness.queue_size()
-
-    // The model may have retired or gained an input since it was queued.
-    if @clocks[id].time == time and @readiness.is_ready(@clocks, id) {
-      @clocks[id].phase = :running
-      @clocks[id].granted = time
-      return id
-    }
-  }
-
-  none
+  id = try @readiness.take_earliest(@clocks, proof_only(@promises))
+  @clocks[id].phase = :running
+  @clocks[id].granted = @clocks[id].time
+  id
 }
 
 // The least that a new link into a model has to promise. An earlier message could land in the
