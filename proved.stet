@@ -1,6 +1,5 @@
-// Has `stet prove` show that no index, sum or range check in the package can fail. Nothing imports
-// this file. In timegrant.stet the same line would bind each user's release too, which can't use
-// the Coordinator's claims to meet it.
+// Has `stet prove` show that no index, sum or range check in the package can fail. RELEASING.md
+// says why this line needs a file of its own.
 
 must only panic explicitly
 

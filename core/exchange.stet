@@ -5,6 +5,9 @@
 // by one lookahead or delay at a time. Instead, each promise that's affected starts as high as it
 // could be, and is lowered to fit its inputs, as in a search for shortest paths. The work then
 // doesn't depend on how far away the next event is.
+//
+// The two steps with a `while` loop have `is_valid_call` in place of a `proved require`, which
+// would stop a user's release. Read RELEASING.md before you change them.
 
 import ./model_clock { Id, ModelClock, links_agree }
 import ./ticks { end_of_time }
@@ -42,7 +45,7 @@ pub fn exchange_promises(clocks: [ModelClock], edit promises: List<Int>, moved: 
   claim every id in 0..clocks.size { promises[id] == (old promises)[id] or result.has(id) }
   claim every id in result { id < clocks.size }
 
-  // This proves the indexes in the two helpers that have no `proved require`.
+  // This proves the indexes in the two steps that have `is_valid_call`.
   claim never panics
 
   spec before = promises
@@ -53,9 +56,6 @@ pub fn exchange_promises(clocks: [ModelClock], edit promises: List<Int>, moved: 
 }
 
 // Raises a model's promise, and each one that it was holding down, as if they had no inputs.
-//
-// This and `lower_listeners` have conditional claims in place of a `proved require`, under which a
-// user's release couldn't prove that their loops end. So their measures have to fall for any input.
 fn raise_dependents(clocks: [ModelClock], edit promises: List<Int>, moved: Id) -> List<Id> {
   spec is_valid_call = are_justified(clocks, old promises)
     and moved < clocks.size
@@ -237,6 +237,8 @@ spec fn is_heeded(clocks: [ModelClock], promises: [Int], sender: Int) -> Bool {
   }
 }
 
+// These two show that the `while` loops end, even in a call that isn't valid. Raising any promise
+// uses up some of the first, and lowering one uses up some of the second.
 spec fn room_to_rise(promises: [Int]) -> Int {
   promises.sum(promise => max(end_of_time - promise, 0))
 }

@@ -169,7 +169,7 @@ fn models_downstream(clocks: [ModelClock], start: Id) -> Set<Id> {
       }
     }
 
-    // Each Id is added only once. This bound needs no claims, so a user's release can prove it too.
+    // Each Id is added only once. RELEASING.md says why the bound isn't `clocks.size`.
     decreases (Size.largest() - reached.size, pending.size)
 
     if not reached.add(id) { continue }
