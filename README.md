@@ -1,10 +1,21 @@
 # timegrant
 
-A Stet package that coordinates simulators which can't rewind. Each model declares its inputs and its *lookahead*, the least delay before anything it does can affect another. From those and the models' requests, the package works out each one's *promise*: the earliest time that it may still send a message for. A link may have a *delay* on top of its sender's lookahead, and a *link's promise* is its sender's plus that delay. A model is granted a time only when every link into it has promised a later one.
+Say that you have one simulator for a pump and another for a tank, and want to run them together. Each keeps its own clock, and neither can undo a step. If the tank runs ahead to time 10, and the pump then sends it water for time 7, the result is wrong and there's no way back. Moving both in tiny steps would be safe, but slow.
 
-## Using it
+timegrant is a Stet package that tells each simulator how far it can safely go. It carries their messages and delivers them in order. When a simulator has to wait, it says which neighbor is holding it up.
 
-Add it with `stet add PATH_TO_THIS_FOLDER sim/timegrant`, which takes a minute or two the first time on a machine. A program that uses it can be released with any type of payload, and may say `must terminate` or `must only panic explicitly`. It can't say `must not panic`, which also covers Stet's own libraries, and a count of messages.
+## A first run
+
+In this package's folder, run these commands to make a project beside it. Adding the package takes a minute or two the first time on a machine.
+
+```sh
+package=$PWD
+stet new ../plant tool empty
+cd ../plant
+stet add "$package" sim/timegrant
+```
+
+Save this program as src/main.stet. The pump takes steps of 10 ticks, and its water needs 3 ticks to arrive. The tank sleeps until something reaches it.
 
 ```stet
 import sim/timegrant { Coordinator, Model }
@@ -32,15 +43,34 @@ fn main() {
   }
 }
 ```
+
+Then run it.
+
+```sh
+stet run
+```
 ```text
 tank at 3: water from pump
 tank at 13: water from pump
 ```
 
-A model takes a grant, sends its messages, and asks for its next time. Its first grant is for its `start`, which is 0 unless you set it. A message from before its `start` comes with that first grant. The Coordinator never runs a model or blocks. To run simulators in parallel, collect every grant that's ready, and pass on each simulator's calls as they come. A receiver may then retire while its sender is still working, even at the end of a run, so catch `:retired` from `send`.
+To ship it, run `stet release`, which writes out/main.
+
+## How it works
+
+Each simulator is a *model*. It declares its inputs, which are the models that may send to it, and its *lookahead*, which is the least delay before anything it does can affect another.
+
+From those and the models' requests, the package works out each one's *promise*: the earliest time that it may still send a message for. A link from one model to another may have a *delay* on top of its sender's lookahead, and the link's promise is its sender's plus that delay. A *grant* lets a model advance to a time, and is made only when every link into it has promised a later one.
+
+A model takes a grant, sends its messages, and asks for its next time. Its first grant is for its `start`, which is 0 unless you set it. A message from before its `start` comes with that first grant.
+
+The Coordinator never runs a model or blocks. To run simulators in parallel, collect every grant that's ready, and pass on each simulator's calls as they come. A receiver may then retire while its sender is still working, even at the end of a run, so catch `:retired` from `send`.
+
+## The calls
 
 | Call | What it does |
 |-|-|
+| `Coordinator<T>.new(models)` | Sets up the models, whose messages carry payloads of type T. |
 | `next_grant()` | Returns the earliest safe grant, with the model's messages up to and including that time. They're ordered by time, then by the sender's name, then as they were sent. It returns none if nobody can advance until a running model does, or if all have retired. |
 | `send(sender, receiver, time, payload)` | Sends from a running model, for a time that's at least its last grant, plus its lookahead, plus the link's delay, and that keeps the link's promise. An earlier one is refused, with the earliest time for that link. |
 | `request_step(model, to, lookahead = none)` | Asks for exactly that time. A model may ask for its current time again, and is granted it with no messages. Either kind of request may give a new lookahead. |
@@ -54,7 +84,15 @@ A model takes a grant, sends its messages, and asks for its next time. Its first
 | `lookahead(model)` | Returns the last lookahead that was accepted for it. It's refused if the model is unknown or has retired. |
 | `delay(sender, receiver)` | Returns a link's delay. It's refused if either model is unknown or has retired, or there's no such link. |
 
-A bad call fails with a `Refusal`, whose cases are in core/refusal.stet. Time is in whole ticks of a unit that you choose, from 0 to 2^62 - 1. A `Model` with a lookahead or a start outside that range panics as it's built, and so does a delay in an `Input` or a call of `connect`, or a lookahead in a request. So check one from a file with `Lookahead.of`, `Time.of` or `Delay.of`. A sum that's past `end_of_time`, the 2^63 - 1 that a retired model promises, is reported as that.
+A bad call fails with a `Refusal`, whose cases are in core/refusal.stet.
+
+### Limits
+
+Time is in whole ticks of a unit that you choose, from 0 to 2^62 - 1. A `Model` with a lookahead or a start outside that range panics as it's built, and so does a delay in an `Input` or a call of `connect`, or a lookahead in a request. So check one from a file with `Lookahead.of`, `Time.of` or `Delay.of`. A sum that's past `end_of_time`, the 2^63 - 1 that a retired model promises, is reported as that.
+
+A program that uses the package can be released with any type of payload, and may say `must terminate` or `must only panic explicitly`. It can't say `must not panic`, which also covers Stet's own libraries, and a count of messages.
+
+## More examples
 
 ### A slow link
 
@@ -124,19 +162,45 @@ to 110 with 2: promises 112
 
 **A loop still needs some lookahead or delay.** A request that would leave one with a total of zero is refused as `:zero_lookahead_loop`. That goes by the loop as it stands at that call. So if a change to 0 races with another request or a retirement in the same loop, speed can decide whether it's refused. To rule that out, give each loop a delay, or one model whose lookahead is never 0.
 
-### More examples, and speed
+### A feedback loop
 
-examples/heating.stet has a feedback loop, and a model that joins and leaves midway. examples/benchmark.stet times large runs. Build either as in `stet build examples/heating.stet -o tmp/heating`.
+examples/heating.stet has a feedback loop, and a model that joins and leaves midway. Run it in this folder with `stet run examples/heating.stet`.
 
-With 10 models, a grant takes under 1 µs. A request costs more the more models' promises it raises: with 10,000 models and a few links each, a grant took about 1 µs at most with fixed steps, and up to about 400 µs when all of them awaited events, or 550 µs with uneven delays. A long quiet stretch of simulated time costs nothing extra.
+## Speed
 
-A fixed step costs in proportion to its own model's links, in whatever order the inputs are listed and the requests come. With 9,900 sources all feeding 100 collectors, 30 steps took under 1 s, and with 1,000 models that all feed each other, 150 steps took 5 s. test/large_runs.sh times those. Connecting 40,000 models to a hub that feeds nobody took under 0.1 s, even with no lookahead, and so did changing 40,000 of its inputs' lookaheads to 0.
+**How long does a grant take?** A request costs more the more models' promises it raises, so fixed steps are cheaper than requests for the next event.
 
-Two costs grow with the square of a network's size:
-- A request may look at every input of a model that it feeds, if that model awaits an event. With 10,000 models feeding one, a grant took 20 µs, and with 40,000 it took 70 µs.
-- A `connect` with no delay, between two models with no lookahead, searches all that the receiver reaches with no delay. Connecting a chain of 20,000 from its far end took about 35 s, so declare such links as `inputs`, which are searched just once. A request that changes a lookahead to 0 makes the same search from its model, and doing that all along such a chain took as long.
+| Network | Time for each grant |
+|-|-|
+| 10 models | Under 1 µs |
+| 10,000 models with a few links each, taking fixed steps | About 1 µs at most |
+| The same, all awaiting events | Up to about 400 µs, or 550 µs with uneven delays |
+
+**Does a long quiet stretch of simulated time cost more?** No, it costs nothing extra.
+
+**What if a model has thousands of inputs?** A fixed step costs in proportion to its own model's links, in whatever order the inputs are listed and the requests come. But a request may look at every input of a model that it feeds, if that model awaits an event. That cost grows with the square of the network's size.
+
+| Network | Time |
+|-|-|
+| 9,900 sources that all feed 100 collectors | Under 1 s for 30 fixed steps |
+| 1,000 models that all feed each other | 5 s for 150 fixed steps |
+| 10,000 models feeding one that awaits an event | 20 µs for each grant |
+| 40,000 models feeding one that awaits an event | 70 µs for each grant |
+
+**What does it cost to change the network midway?** Two calls have to search for a loop. A `connect` with no delay, between two models with no lookahead, searches all that the receiver reaches with no delay. A request that changes a lookahead to 0 makes the same search from its model. Along a chain, that cost also grows with the square of the size, so declare such links as `inputs`, which are searched just once.
+
+| Change | Time in all |
+|-|-|
+| Connecting 40,000 models to a hub that feeds nobody, even with no lookahead | Under 0.1 s |
+| Changing the lookaheads of 40,000 of that hub's inputs to 0 | Under 0.1 s |
+| Connecting a chain of 20,000 models with no lookahead, from its far end | About 35 s |
+| Changing the lookaheads to 0 all along such a chain | About 35 s |
+
+**How do I time it on my machine?** In this folder, run `stet build examples/benchmark.stet -o tmp/benchmark` and then `tmp/benchmark`, which times networks of several shapes and sizes. `sh test/large_runs.sh` times the collectors and the 1,000 linked models.
 
 ## What's proved
+
+Stet's prover checks these statements for every network and every sequence of calls, within the limits that follow them. Run `stet prove` in this folder to check them yourself.
 
 **Safety**
 - No model receives a message at or before a time that it has already been granted, and its grants never go back. That holds through admitting, connecting and retiring.
@@ -177,12 +241,15 @@ Two costs grow with the square of a network's size:
 
 ## What's only tested
 
+These have no proof. `stet test --scripts` runs their tests.
+
 - One sender's messages for the same time come in the order that they were sent.
 - A run gives each model the same grants and messages whichever simulators are faster. That's for models that are all there from setup, and retire at a simulated time of their own, since the moment of any other change is up to you. They may change their lookaheads, but this leaves out a change to 0 that races with another request or a retirement in the same loop. Speed does decide whether a message that's too late for a retiring receiver is refused or handed back.
-- The reason that a refusal gives and the models that it names, apart from what's proved above of loops, bad names and early sends.
-- A refusal's words, that a loop names each of its models only once, and the two delays in a refusal from setup or `admit`.
+- A refusal gives the right reason, and names the right models. That's proved only as far as is said above of loops, bad names and early sends.
+- A refusal's words are right, a loop names each of its models only once, and a refusal from setup or `admit` gives the right two delays.
 - A long quiet stretch costs nothing extra, even in a loop whose whole total is one tick of delay, or has a model that's held to a promise.
 - `listeners` names each model once, in the order that they were admitted.
+- The commands for a first run work as shown.
 - A program that adds the package can be released. Its release proves some of the package's claims again for its own payloads, so the scripts in test/ release this page's examples in new projects, and a program that makes every call under `must terminate`.
 - A model with many inputs doesn't slow their fixed steps or retirements while it awaits a step, or a search for a loop that reaches it.
 - A retired model leaves only a small record in memory, however many messages and links it had.
