@@ -80,6 +80,7 @@ pub fn find_loop_after(clocks: [ModelClock], change: Change) -> List<Id>? {
       }
     }
 
+    // But the clocks have no such knot.
     prove not is_instant_knot(clocks, others)
 
     // So there are no others.

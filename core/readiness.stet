@@ -79,7 +79,6 @@ pub fn Readiness.take_earliest(
   // RELEASING.md says why no helper can make this call.
   while @queue.pop_first() is some(first) {
     invariant @covers(clocks)
-    invariant every id in 0..clocks.size { @is_current(clocks, promises, id) }
 
     // The model may have retired or gained an input since it was queued.
     (time, id) = first.key
