@@ -168,6 +168,8 @@ examples/heating.stet has a feedback loop, and a model that joins and leaves mid
 
 ## Speed
 
+These times depend on the machine, and some of the same runs have taken nearly twice as long.
+
 **How long does a grant take?** A request costs more the more models' promises it raises, so fixed steps are cheaper than requests for the next event.
 
 | Network | Time for each grant |

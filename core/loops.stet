@@ -96,11 +96,9 @@ fn search_start(clocks: [ModelClock], change: Change) -> Id? {
   proved require change.is_among(clocks.size)
 
   match change {
-    :instant_link(InstantLink { from, to }) => if clocks[from].lookahead == 0
-        and clocks[to].lookahead == 0 {
-      to
-    } else {
-      none
+    :instant_link(InstantLink { from, to }) => {
+      has_lookahead = clocks[from].lookahead > 0 or clocks[to].lookahead > 0
+      if has_lookahead { none } else { to }
     }
     :no_lookahead(model) => if clocks[model].lookahead > 0 { model } else { none }
   }

@@ -1,6 +1,6 @@
 // Limits the work that calls take: beside a hub, in a large network, and over a quiet stretch. A
-// test counts CPU time in steps, so a `cpu` limit means the same on every machine. The tests that
-// set none would run out of time.
+// test counts CPU time in steps, so a `cpu` limit means the same on every machine. A test that
+// sets none catches too much work by running out of time.
 
 import random { Rng }
 import tasks
